@@ -1,0 +1,14 @@
+# Notes
+
+## Open questions about the spec
+- **Which fixed-point format?** SPEC.md names none. This is Q32.32. A rate limiter may never exceed its limit in any one update, so it has to round each step down. In Q16.16, a kiln's ramp of 30 °C an hour would never move at a 1 ms scan. The price is 64-bit numbers, which are the only kind of processor that Stet builds for today.
+- **Which output is "pinned"?** Both readings hold. An integrator stops at its own clamp, and a PID's integral also stops where the PID's output reaches its limit.
+
+## Rules that must always hold
+1. A result that's too large stops at the largest or smallest number. It never wraps around and slams an actuator the other way.
+2. An integrator never leaves its clamp.
+3. Nothing winds up: while an output is pinned, its integrator stores no more in that direction.
+4. In one update, a rate limiter's output never moves by more than its limit times the elapsed time.
+5. A timer never switches early, and always switches once its delay has passed, however long the machine has run.
+6. Advancing a block over many scans leaves it just as updating it that many times would.
+7. Updating a block never allocates, frees or panics.
