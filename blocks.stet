@@ -7,5 +7,18 @@ must not panic
 must terminate
 
 import ./src/fixed
+import ./src/timers
 
 pub type Fixed = fixed.Fixed
+pub type OnDelay = timers.OnDelay
+pub type OffDelay = timers.OffDelay
+
+// Returns the time between two readings of a free-running millisecond counter, even if it wrapped
+// around between them. The readings have to be less than 2^32 ms (49.7 days) apart.
+pub fn ms_between(earlier: u32, later: u32) -> u32 {
+  claim (earlier + result) % (1 << 32) == later
+  claim never allocates
+  claim never frees
+
+  later -% earlier
+}

@@ -1,0 +1,44 @@
+const longest_ms = u32.max_value()
+
+test "an on-delay starts at the scan that first sees its input" {
+  var timer = OnDelay(100)
+  expect not timer.update(5000, true)
+  expect not timer.update(99, true) and timer.remaining_ms == 1
+  expect timer.update(1, true)
+  expect not timer.update(0, false) and timer.remaining_ms == 100
+}
+
+test "an off-delay starts off, and holds its output after its input ends" {
+  var timer = OffDelay(100)
+  expect not timer.output() and not timer.update(10, false)
+  expect timer.update(10, true) and timer.update(5000, false)
+  expect timer.update(99, false) and timer.remaining_ms() == 1
+  expect not timer.update(1, false)
+}
+
+test "with no delay, both timers follow their input" (inputs: List<Bool>) {
+  var on = OnDelay(0), off = OffDelay(0)
+  for input in inputs {
+    expect on.update(0, input) == input and off.update(0, input) == input
+  }
+}
+
+test "the longest delay ends, and stays ended" {
+  var timer = OnDelay(longest_ms)
+  expect not timer.update(0, true) and not timer.update(longest_ms - 1, true)
+  for _ in 0..3 { expect timer.update(longest_ms, true) }
+}
+
+test "both timers agree with a clock that never wraps" (delay_ms: u32, scans: List<(u32, Bool)>) {
+  var on = OnDelay(delay_ms), off = OffDelay(delay_ms)
+  var now = 0, changed_at = -(1 << 40), was_on = false
+  for (elapsed_ms, input) in scans {
+    now += elapsed_ms
+    if input != was_on { changed_at = now }
+    was_on = input
+
+    has_lasted = now - changed_at >= delay_ms
+    expect on.update(elapsed_ms, input) == (input and has_lasted)
+    expect off.update(elapsed_ms, input) == (input or not has_lasted)
+  }
+}
