@@ -3,6 +3,9 @@
 // A Fixed has 32 bits on each side of its binary point (Q32.32). A step is its smallest change.
 const steps_per_unit = 1 << 32
 
+// Times are in milliseconds, and rates are per second.
+pub const ms_per_second = 1000
+
 // The number raw / 2^32. It runs from -2,147,483,648 to just under 2,147,483,648.
 pub data Fixed { raw: Int }
 

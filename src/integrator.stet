@@ -1,0 +1,59 @@
+// An integrator with a clamp.
+
+import ./fixed { Fixed, ms_per_second }
+import ./limits { Limits }
+
+// Adds up gain × input × seconds, and stops at its limits.
+pub type Integrator {
+  // How much the value changes in a second, for an input of 1.
+  pub readonly gain: Fixed,
+  pub readonly limits: Limits,
+  // The value, in thousandths of a step. A rate times a number of milliseconds is a whole number of
+  // those, so the total never has to be rounded, and short scans lose nothing.
+  total: i128,
+}
+  // Nothing is stored past the clamp, not even a fraction of a step.
+  claim @limits.low.raw * 1000 <= @total <= @limits.high.raw * 1000
+
+Integrator is Equal
+
+// A start that's outside the limits is clamped to them.
+pub fn Integrator.new(gain: Fixed, limits: Limits, start: Fixed = Fixed.zero()) -> Integrator {
+  claim result.gain == gain and result.limits == limits and result.output() == limits.clamp(start)
+
+  Integrator { gain, limits, total: thousandths(limits.clamp(start)) }
+}
+
+// Returns the accumulated value, rounded toward 0.
+pub fn Integrator.output(self) -> Fixed {
+  claim result.raw == @total / 1000
+  claim @limits.low.raw <= result.raw <= @limits.high.raw
+
+  Fixed { raw: Int(@total / ms_per_second) }
+}
+
+// Sets the value, which is clamped to the limits.
+pub fn Integrator.reset(edit self, value: Fixed) {
+  claim @gain == old @gain and @limits == old @limits and @output() == @limits.clamp(value)
+  claim never allocates
+  claim never frees
+
+  @total = thousandths(@limits.clamp(value))
+}
+
+// Runs one scan, and returns the output.
+pub fn Integrator.update(edit self, elapsed_ms: u32, input: Fixed) -> Fixed {
+  spec sum = old @total + (old @gain).times(input).raw * elapsed_ms
+
+  claim @total == max(@limits.low.raw * 1000, min(sum, @limits.high.raw * 1000))
+  claim @gain == old @gain and @limits == old @limits and result == @output()
+  claim @limits.low.raw <= result.raw <= @limits.high.raw
+  claim never allocates
+  claim never frees
+
+  change = i128(@gain.times(input).raw) * elapsed_ms
+  @total = (@total + change).clamp(thousandths(@limits.low), thousandths(@limits.high))
+  @output()
+}
+
+inline fn thousandths(value: Fixed) -> i128 { i128(value.raw) * ms_per_second }
