@@ -9,6 +9,7 @@ must terminate
 import ./src/fixed
 import ./src/integrator
 import ./src/limits
+import ./src/rate_limiter
 import ./src/timers
 
 pub type Fixed = fixed.Fixed
@@ -16,6 +17,7 @@ pub type Limits = limits.Limits
 pub type OnDelay = timers.OnDelay
 pub type OffDelay = timers.OffDelay
 pub type Integrator = integrator.Integrator
+pub type RateLimiter = rate_limiter.RateLimiter
 
 // Returns the time between two readings of a free-running millisecond counter, even if it wrapped
 // around between them. The readings have to be less than 2^32 ms (49.7 days) apart.
