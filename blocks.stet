@@ -9,6 +9,7 @@ must terminate
 import ./src/fixed
 import ./src/integrator
 import ./src/limits
+import ./src/pid
 import ./src/rate_limiter
 import ./src/timers
 
@@ -17,6 +18,8 @@ pub type Limits = limits.Limits
 pub type OnDelay = timers.OnDelay
 pub type OffDelay = timers.OffDelay
 pub type Integrator = integrator.Integrator
+pub type Pid = pid.Pid
+pub type PidSettings = pid.PidSettings
 pub type RateLimiter = rate_limiter.RateLimiter
 
 // Returns the time between two readings of a free-running millisecond counter, even if it wrapped

@@ -10,7 +10,7 @@ pub type Integrator {
   pub readonly limits: Limits,
   // The value, in thousandths of a step. A rate times a number of milliseconds is a whole number of
   // those, so the total never has to be rounded, and short scans lose nothing.
-  total: i128,
+  internal readonly total: i128,
 }
   // Nothing is stored past the clamp, not even a fraction of a step.
   claim @limits.low.raw * 1000 <= @total <= @limits.high.raw * 1000
@@ -51,9 +51,17 @@ pub fn Integrator.update(edit self, elapsed_ms: u32, input: Fixed) -> Fixed {
   claim never allocates
   claim never frees
 
-  change = i128(@gain.times(input).raw) * elapsed_ms
-  @total = (@total + change).clamp(thousandths(@limits.low), thousandths(@limits.high))
+  @accumulate(elapsed_ms, input, @limits)
   @output()
+}
+
+// Integrates for a time, and also stops at the ends of a window. If the value is already outside
+// the window, it can move toward it, but isn't pulled there.
+internal inline fn Integrator.accumulate(edit self, time_ms: u64, input: Fixed, window: Limits) {
+  lowest = max(thousandths(@limits.low), min(@total, thousandths(window.low)))
+  highest = min(thousandths(@limits.high), max(@total, thousandths(window.high)))
+  change = i128(@gain.times(input).raw) * time_ms
+  @total += change.clamp(lowest - @total, highest - @total)
 }
 
 inline fn thousandths(value: Fixed) -> i128 { i128(value.raw) * ms_per_second }

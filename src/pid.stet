@@ -1,0 +1,117 @@
+// A PID controller whose integral doesn't wind up.
+
+import ./fixed { Fixed, saturate }
+import ./integrator { Integrator }
+import ./limits { Limits }
+
+// The error is the setpoint minus the measurement. If more output lowers the measurement, as it
+// does in a cooler, make the gains negative.
+pub data PidSettings {
+  // The output for an error of 1.
+  kp: Fixed,
+  // How much the integral changes in a second, for an error of 1.
+  ki: Fixed = Fixed.zero(),
+  output_limits: Limits,
+  // The integral's clamp. If this is none, it's the same as the output's.
+  integral_limits: Limits? = none,
+}
+
+// The output is the sum of the terms, clamped to the output's limits.
+pub type Pid {
+  pub readonly kp: Fixed,
+  pub readonly output_limits: Limits,
+  // The latest scan's term.
+  pub readonly proportional: Fixed = Fixed.zero(),
+  integrator: Integrator,
+}
+
+Pid is Equal
+
+// `start` is the integral's first value. To take over from manual control without a bump, pass the
+// actuator's position.
+pub fn Pid.new(settings: PidSettings, start: Fixed = Fixed.zero()) -> Pid {
+  claim result.kp == settings.kp and result.ki() == settings.ki
+  claim result.output_limits == settings.output_limits
+  claim result.integral_limits() == (settings.integral_limits else settings.output_limits)
+  claim result.integral() == result.integral_limits().clamp(start)
+
+  integral_limits = settings.integral_limits else settings.output_limits
+  Pid {
+    kp: settings.kp,
+    output_limits: settings.output_limits,
+    integrator: Integrator(settings.ki, integral_limits, start),
+  }
+}
+
+pub fn Pid.ki(self) -> Fixed { @integrator.gain }
+pub fn Pid.integral_limits(self) -> Limits { @integrator.limits }
+
+pub fn Pid.integral(self) -> Fixed {
+  claim @integral_limits().low.raw <= result.raw <= @integral_limits().high.raw
+
+  @integrator.output()
+}
+
+pub fn Pid.output(self) -> Fixed {
+  claim result.raw == max(@output_limits.low.raw, min(@demand(), @output_limits.high.raw))
+
+  @output_limits.clamp(saturate(@direct_terms() + @integral().raw))
+}
+
+// Runs one scan, and returns the output.
+pub fn Pid.update(edit self, elapsed_ms: u32, setpoint: Fixed, measurement: Fixed) -> Fixed {
+  spec error = setpoint.minus(measurement)
+  spec before = (old self).integral().raw
+  spec unpinned_total = old @integrator.total + (old self).ki().times(error).raw * elapsed_ms
+
+  claim result == @output() and @output_limits.low.raw <= result.raw <= @output_limits.high.raw
+  claim @proportional == @kp.times(error)
+
+  // The integral never asks for more than the output can give, so it stops once that's pinned.
+  claim if @integral().raw > before { @demand() <= @output_limits.high.raw }
+  claim if @integral().raw < before { @demand() >= @output_limits.low.raw }
+
+  // It moves by ki × error × time, and only stops short at its own clamp or a pinned output.
+  claim min(old @integrator.total, unpinned_total) <= @integrator.total
+  claim @integrator.total <= max(old @integrator.total, unpinned_total)
+  claim if @integrator.total < unpinned_total {
+    @integral() == @integral_limits().high or result == @output_limits.high
+  }
+
+  claim if @integrator.total > unpinned_total {
+    @integral() == @integral_limits().low or result == @output_limits.low
+  }
+
+  claim @has_settings_of(old self)
+  claim never allocates
+  claim never frees
+
+  @control(elapsed_ms, setpoint.minus(measurement))
+  @output()
+}
+
+// Works out the terms for an error that has lasted for a time.
+inline fn Pid.control(edit self, time_ms: u64, error: Fixed) {
+  @proportional = @kp.times(error)
+
+  // These are the integrals at which the output would reach its limits.
+  window = Limits {
+    low: saturate(@output_limits.low.raw - @direct_terms()),
+    high: saturate(@output_limits.high.raw - @direct_terms()),
+  }
+
+  @integrator.accumulate(time_ms, error, window)
+}
+
+// The part of the output that doesn't come from the integral, in steps.
+inline fn Pid.direct_terms(self) -> i128 { @proportional.raw }
+
+// The exact sum of the terms, in steps, before it's clamped.
+pub spec fn Pid.demand(self) -> Int { @proportional.raw + @integral().raw }
+
+pub spec fn Pid.has_settings_of(self, other: Pid) -> Bool {
+  @kp == other.kp
+    and @ki() == other.ki()
+    and @output_limits == other.output_limits
+    and @integral_limits() == other.integral_limits()
+}
