@@ -3,6 +3,7 @@
 import ./fixed { Fixed, saturate }
 import ./integrator { Integrator }
 import ./limits { Limits }
+import ./slope { Slope }
 
 // The error is the setpoint minus the measurement. If more output lowers the measurement, as it
 // does in a cooler, make the gains negative.
@@ -11,6 +12,11 @@ pub data PidSettings {
   kp: Fixed,
   // How much the integral changes in a second, for an error of 1.
   ki: Fixed = Fixed.zero(),
+  // How much the output falls while the measurement rises by 1 a second. It acts on the measurement
+  // and not the error, so that a new setpoint doesn't kick the actuator.
+  kd: Fixed = Fixed.zero(),
+  // The time constant of the derivative's low-pass filter, or 0 for no filter.
+  filter_ms: u32 = 0,
   output_limits: Limits,
   // The integral's clamp. If this is none, it's the same as the output's.
   integral_limits: Limits? = none,
@@ -19,10 +25,13 @@ pub data PidSettings {
 // The output is the sum of the terms, clamped to the output's limits.
 pub type Pid {
   pub readonly kp: Fixed,
+  pub readonly kd: Fixed,
   pub readonly output_limits: Limits,
-  // The latest scan's term.
+  // The latest scan's terms.
   pub readonly proportional: Fixed = Fixed.zero(),
+  pub readonly derivative: Fixed = Fixed.zero(),
   integrator: Integrator,
+  slope: Slope,
 }
 
 Pid is Equal
@@ -30,20 +39,23 @@ Pid is Equal
 // `start` is the integral's first value. To take over from manual control without a bump, pass the
 // actuator's position.
 pub fn Pid.new(settings: PidSettings, start: Fixed = Fixed.zero()) -> Pid {
-  claim result.kp == settings.kp and result.ki() == settings.ki
-  claim result.output_limits == settings.output_limits
+  claim result.kp == settings.kp and result.ki() == settings.ki and result.kd == settings.kd
+  claim result.filter_ms() == settings.filter_ms and result.output_limits == settings.output_limits
   claim result.integral_limits() == (settings.integral_limits else settings.output_limits)
   claim result.integral() == result.integral_limits().clamp(start)
 
   integral_limits = settings.integral_limits else settings.output_limits
   Pid {
     kp: settings.kp,
+    kd: settings.kd,
     output_limits: settings.output_limits,
     integrator: Integrator(settings.ki, integral_limits, start),
+    slope: Slope(settings.filter_ms),
   }
 }
 
 pub fn Pid.ki(self) -> Fixed { @integrator.gain }
+pub fn Pid.filter_ms(self) -> u32 { @slope.filter_ms }
 pub fn Pid.integral_limits(self) -> Limits { @integrator.limits }
 
 pub fn Pid.integral(self) -> Fixed {
@@ -65,7 +77,7 @@ pub fn Pid.update(edit self, elapsed_ms: u32, setpoint: Fixed, measurement: Fixe
   spec unpinned_total = old @integrator.total + (old self).ki().times(error).raw * elapsed_ms
 
   claim result == @output() and @output_limits.low.raw <= result.raw <= @output_limits.high.raw
-  claim @proportional == @kp.times(error)
+  claim @proportional == @kp.times(error) and @derivative == @kd.times(@slope.per_second).negated()
 
   // The integral never asks for more than the output can give, so it stops once that's pinned.
   claim if @integral().raw > before { @demand() <= @output_limits.high.raw }
@@ -86,6 +98,7 @@ pub fn Pid.update(edit self, elapsed_ms: u32, setpoint: Fixed, measurement: Fixe
   claim never allocates
   claim never frees
 
+  @slope.update(elapsed_ms, measurement)
   @control(elapsed_ms, setpoint.minus(measurement))
   @output()
 }
@@ -93,6 +106,7 @@ pub fn Pid.update(edit self, elapsed_ms: u32, setpoint: Fixed, measurement: Fixe
 // Works out the terms for an error that has lasted for a time.
 inline fn Pid.control(edit self, time_ms: u64, error: Fixed) {
   @proportional = @kp.times(error)
+  @derivative = @kd.times(@slope.per_second).negated()
 
   // These are the integrals at which the output would reach its limits.
   window = Limits {
@@ -104,14 +118,16 @@ inline fn Pid.control(edit self, time_ms: u64, error: Fixed) {
 }
 
 // The part of the output that doesn't come from the integral, in steps.
-inline fn Pid.direct_terms(self) -> i128 { @proportional.raw }
+inline fn Pid.direct_terms(self) -> i128 { i128(@proportional.raw) + @derivative.raw }
 
 // The exact sum of the terms, in steps, before it's clamped.
-pub spec fn Pid.demand(self) -> Int { @proportional.raw + @integral().raw }
+pub spec fn Pid.demand(self) -> Int { @proportional.raw + @integral().raw + @derivative.raw }
 
 pub spec fn Pid.has_settings_of(self, other: Pid) -> Bool {
   @kp == other.kp
     and @ki() == other.ki()
+    and @kd == other.kd
+    and @filter_ms() == other.filter_ms()
     and @output_limits == other.output_limits
     and @integral_limits() == other.integral_limits()
 }

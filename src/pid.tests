@@ -47,3 +47,61 @@ test "the largest error drives the output the right way" {
   expect pid.update(u32.max_value(), largest, smallest) == largest
   expect pid.update(u32.max_value(), smallest, largest) == smallest
 }
+
+test "the derivative opposes a rising measurement, and ignores a new setpoint" {
+  var pid = Pid(PidSettings { kp: Fixed.zero(), kd: Fixed(3), output_limits: Limits.widest() })
+  expect pid.update(100, Fixed(50), Fixed(20)) == Fixed.zero()
+  expect pid.update(100, Fixed(90), Fixed(20)) == Fixed.zero()
+  expect pid.update(500, Fixed(90), Fixed(21)) == Fixed(-6)
+}
+
+test "the integral is held when it's the derivative that pins the output" {
+  var pid = Pid(PidSettings { ..heater, kd: Fixed(200) })
+  _ = pid.update(0, Fixed(30), Fixed(21))
+  expect pid.update(1000, Fixed(30), Fixed(20)) == Fixed(100) and pid.integral() == Fixed.zero()
+}
+
+// A textbook controller in floating point, with the limits 0 and 100.
+type FloatPid { kp: F64, ki: F64, kd: F64, filter: F64, integral: F64 = 0.0, slope: F64 = 0.0 }
+
+fn FloatPid.update(edit self, seconds: F64, error: F64, rise: F64) -> F64 {
+  @slope += (rise / seconds - @slope) * seconds / (@filter + seconds)
+  others = @kp * error - @kd * @slope
+  change = @ki * error * seconds
+  room_above = max(100.0 - others - @integral, 0.0)
+  room_below = max(others + @integral, 0.0)
+  @integral = (@integral + change.clamp(-room_below, room_above)).clamp(0.0, 100.0)
+  (others + @integral).clamp(0.0, 100.0)
+}
+
+test "it agrees with a floating-point controller" (
+  gains: (u8, u8, u8),
+  filter_ms: u16,
+  scans: List<(u8, i8, i8)>,
+) {
+  (kp, ki, kd) = gains
+  var pid = Pid(PidSettings {
+    kp: Fixed.ratio(kp, 16),
+    ki: Fixed.ratio(ki, 16),
+    kd: Fixed.ratio(kd, 16),
+    filter_ms,
+    output_limits: percent,
+  })
+
+  var model = FloatPid {
+    kp: F64(kp) / 16.0,
+    ki: F64(ki) / 16.0,
+    kd: F64(kd) / 16.0,
+    filter: F64(filter_ms) / 1000.0,
+  }
+
+  var previous: i8? = none
+  for (delay, setpoint, measurement) in scans {
+    elapsed_ms = u32(delay) + 1
+    rise = Int(measurement) - (previous else measurement)
+    previous = measurement
+    expected = model.update(F64(elapsed_ms) / 1000.0, F64(Int(setpoint) - measurement), F64(rise))
+    output = pid.update(elapsed_ms, Fixed(setpoint), Fixed(measurement))
+    expect (F64(output.raw) / F64(1 << 32) - expected).abs() < 0.000_01
+  }
+}

@@ -1,0 +1,51 @@
+// The filtered rate of change that a PID's derivative term is made from.
+
+import ./fixed { Fixed, ms_per_second, saturate, saturated }
+
+// A sensor's reading moves in jumps, and each would look like a steep slope in a short scan. So the
+// slope goes through a first-order low-pass filter.
+pub type Slope {
+  // The filter's time constant, or 0 for no filter.
+  pub readonly filter_ms: u32,
+  pub readonly per_second: Fixed,
+  // The reading that the next one is compared with.
+  pub readonly previous: Fixed?,
+}
+
+Slope is Equal
+
+pub fn Slope.new(filter_ms: u32) -> Slope {
+  Slope { filter_ms, per_second: Fixed.zero(), previous: none }
+}
+
+pub inline fn Slope.update(edit self, elapsed_ms: u32, reading: Fixed) {
+  claim @filter_ms == old @filter_ms
+  claim if old @previous is some(previous) {
+    if elapsed_ms == 0 {
+      self == old self
+    } else {
+      @previous == reading
+        and @per_second.raw == saturated(
+          (old @per_second.raw * @filter_ms + (reading.raw - previous.raw) * 1000)
+            / (@filter_ms + elapsed_ms)
+        )
+    }
+  } else {
+    @previous == reading and @per_second == old @per_second
+  }
+
+  previous = @previous else {
+    @previous = reading
+    return
+  }
+
+  // A change in no time has no slope, so it's left for the next scan to see.
+  if elapsed_ms == 0 { return }
+
+  // This is the mean of the old slope and this scan's, weighted by filter_ms and elapsed_ms. It
+  // rounds toward 0, so that the slope of a steady reading dies away completely.
+  rise = i128(reading.raw) - previous.raw
+  weighted_sum = i128(@per_second.raw) * @filter_ms + rise * ms_per_second
+  @per_second = saturate(weighted_sum / (Int(@filter_ms) + elapsed_ms))
+  @previous = reading
+}

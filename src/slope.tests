@@ -1,0 +1,41 @@
+fn slope_from(reading: Fixed, filter_ms: u32) -> Slope {
+  var slope = Slope(filter_ms)
+  slope.update(10, reading)
+  slope
+}
+
+test "the first reading has no slope" {
+  expect slope_from(Fixed(500), 0).per_second == Fixed.zero()
+}
+
+test "a change in no time is counted in the next scan" {
+  var slope = slope_from(Fixed(20), 0)
+  slope.update(0, Fixed(21))
+  expect slope.per_second == Fixed.zero()
+  slope.update(500, Fixed(21))
+  expect slope.per_second == Fixed(2)
+}
+
+test "the filter spreads a jump over its time constant, and then forgets it" {
+  var slope = slope_from(Fixed(20), 990)
+  slope.update(10, Fixed(19))
+  expect slope.per_second == Fixed(-1)
+  for _ in 0..100 { slope.update(10, Fixed(19)) }
+  expect slope.per_second.to_int(100) == -37  // 1 / e
+  for _ in 0..3000 { slope.update(10, Fixed(19)) }
+  expect slope.per_second == Fixed.zero()
+}
+
+test "the filter settles on a steady ramp's slope" {
+  var slope = slope_from(Fixed.zero(), 2000)
+  for scan in 1..=5000 { slope.update(10, Fixed.ratio(scan, 1000)) }
+  expect slope.per_second.to_int(1_000_000) == 100_000
+}
+
+test "the steepest slopes saturate" {
+  var slope = slope_from(Fixed.min_value(), 0)
+  slope.update(1, Fixed.max_value())
+  expect slope.per_second == Fixed.max_value()
+  slope.update(1, Fixed.min_value())
+  expect slope.per_second == Fixed.min_value()
+}
