@@ -55,6 +55,29 @@ pub fn Integrator.update(edit self, elapsed_ms: u32, input: Fixed) -> Fixed {
   @output()
 }
 
+// Runs many identical scans in constant time, and returns the output.
+pub fn Integrator.advance(edit self, scans: u32, elapsed_ms: u32, input: Fixed) -> Fixed {
+  claim same as Integrator.scan_by_scan
+  claim never allocates
+  claim never frees
+
+  spec change = @gain.times(input).raw * elapsed_ms
+  prove every i in 0..Int(scans) + 1 {
+    Integrator.scan_by_scan.after(i).self.gain == @gain
+      and Integrator.scan_by_scan.after(i).self.limits == @limits
+      and Integrator.scan_by_scan.after(i).self.total
+        == max(@limits.low.raw * 1000, min(@total + i * change, @limits.high.raw * 1000))
+  }
+
+  @accumulate(u64(scans) * elapsed_ms, input, @limits)
+  @output()
+}
+
+fn Integrator.scan_by_scan(edit self, scans: u32, elapsed_ms: u32, input: Fixed) -> Fixed {
+  for _ in 0..scans { _ = @update(elapsed_ms, input) }
+  @output()
+}
+
 // Integrates for a time, and also stops at the ends of a window. If the value is already outside
 // the window, it can move toward it, but isn't pulled there.
 internal inline fn Integrator.accumulate(edit self, time_ms: u64, input: Fixed, window: Limits) {

@@ -49,3 +49,10 @@ test "it doesn't matter how time is cut into scans" (
   _ = once.update(total_ms, input)
   expect often == once
 }
+
+test "it advances over a day of scans, or the most that there can be" {
+  var meter = Integrator(Fixed(1), Limits.widest())
+  expect meter.advance(86_400_000, 1, Fixed(3)) == Fixed(259_200)
+  expect meter.advance(0, 1, Fixed(3)) == Fixed(259_200)
+  expect meter.advance(u32.max_value(), u32.max_value(), Fixed.min_value()) == Fixed.min_value()
+}

@@ -40,6 +40,28 @@ pub fn RateLimiter.update(edit self, elapsed_ms: u32, input: Fixed) -> Fixed {
   @value
 }
 
+// Runs many identical scans in constant time, and returns the output.
+pub fn RateLimiter.advance(edit self, scans: u32, elapsed_ms: u32, input: Fixed) -> Fixed {
+  claim same as RateLimiter.scan_by_scan
+  claim never allocates
+  claim never frees
+
+  steps = @steps_allowed(elapsed_ms)
+  prove every i in 0..Int(scans) + 1 {
+    RateLimiter.scan_by_scan.after(i).self.limit == @limit
+      and RateLimiter.scan_by_scan.after(i).self.value.raw
+        == max(@value.raw - i * steps, min(input.raw, @value.raw + i * steps))
+  }
+
+  @value = move_toward(@value, input, steps * scans)
+  @value
+}
+
+fn RateLimiter.scan_by_scan(edit self, scans: u32, elapsed_ms: u32, input: Fixed) -> Fixed {
+  for _ in 0..scans { _ = @update(elapsed_ms, input) }
+  @output()
+}
+
 // This rounds down, and the fraction isn't carried over, since the scan that spent it would break
 // the limit.
 inline fn RateLimiter.steps_allowed(self, elapsed_ms: u32) -> i128 {

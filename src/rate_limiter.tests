@@ -29,3 +29,9 @@ test "it can cross the whole range" {
   expect limiter.update(u32.max_value(), Fixed.max_value()) == Fixed.max_value()
   expect limiter.update(u32.max_value(), Fixed.min_value()) == Fixed.min_value()
 }
+
+test "advancing rounds each scan down, as updating does" {
+  var limiter = RateLimiter(Fixed { raw: 1999 })
+  expect limiter.advance(1_000_000, 1, Fixed(1)).raw == 1_000_000
+  expect limiter.advance(u32.max_value(), u32.max_value(), Fixed(-1)) == Fixed(-1)
+}

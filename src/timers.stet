@@ -42,6 +42,32 @@ pub fn OnDelay.update(edit self, elapsed_ms: u32, input: Bool) -> Bool {
   @output()
 }
 
+// Runs many identical scans in constant time, and returns the output.
+pub fn OnDelay.advance(edit self, scans: u32, elapsed_ms: u32, input: Bool) -> Bool {
+  claim same as OnDelay.scan_by_scan
+  claim never allocates
+  claim never frees
+
+  if scans == 0 { return @output() }
+
+  // Only the first scan can see the input change, so the others add up to one long scan.
+  _ = @update(elapsed_ms, input)
+  prove every i in 1..Int(scans) + 1 {
+    OnDelay.scan_by_scan.after(i).self.delay_ms == @delay_ms
+      and OnDelay.scan_by_scan.after(i).self.input == input
+      and OnDelay.scan_by_scan.after(i).self.remaining_ms
+        == if input { max(@remaining_ms - (i - 1) * elapsed_ms, 0) } else { @delay_ms }
+  }
+
+  rest_ms = u64(scans - 1) * elapsed_ms
+  @update(u32(min(rest_ms, @remaining_ms)), input)
+}
+
+fn OnDelay.scan_by_scan(edit self, scans: u32, elapsed_ms: u32, input: Bool) -> Bool {
+  for _ in 0..scans { _ = @update(elapsed_ms, input) }
+  @output()
+}
+
 // Turns on with its input, and turns off once its input has been off for the delay.
 pub type OffDelay {
   // An on-delay timer for the opposite of the input.
@@ -72,4 +98,23 @@ pub fn OffDelay.update(edit self, elapsed_ms: u32, input: Bool) -> Bool {
   claim never frees
 
   not @off_timer.update(elapsed_ms, not input)
+}
+
+// Runs many identical scans in constant time, and returns the output.
+pub fn OffDelay.advance(edit self, scans: u32, elapsed_ms: u32, input: Bool) -> Bool {
+  claim same as OffDelay.scan_by_scan
+  claim never allocates
+  claim never frees
+
+  prove every i in 0..Int(scans) + 1 {
+    OffDelay.scan_by_scan.after(i).self.off_timer
+      == OnDelay.scan_by_scan.given(@off_timer, scans, elapsed_ms, not input).after(i).self
+  }
+
+  not @off_timer.advance(scans, elapsed_ms, not input)
+}
+
+fn OffDelay.scan_by_scan(edit self, scans: u32, elapsed_ms: u32, input: Bool) -> Bool {
+  for _ in 0..scans { _ = @update(elapsed_ms, input) }
+  @output()
 }

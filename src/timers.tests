@@ -42,3 +42,18 @@ test "both timers agree with a clock that never wraps" (delay_ms: u32, scans: Li
     expect off.update(elapsed_ms, input) == (input or not has_lasted)
   }
 }
+
+test "advancing a timer is the same as updating it" (delay_ms: u16, runs: List<(u8, u8, Bool)>) {
+  var on = OnDelay(delay_ms), plain_on = OnDelay(delay_ms)
+  var off = OffDelay(delay_ms), plain_off = OffDelay(delay_ms)
+  for (scans, ms, input) in runs {
+    expect on.advance(scans, ms, input) == plain_on.scan_by_scan(scans, ms, input)
+    expect off.advance(scans, ms, input) == plain_off.scan_by_scan(scans, ms, input)
+    expect on == plain_on and off == plain_off
+  }
+}
+
+test "scans that add up to 2^32 ms aren't mistaken for no time" {
+  var timer = OnDelay(100)
+  expect timer.advance((1 << 16) + 1, 1 << 16, true)
+}
