@@ -1,5 +1,7 @@
 // A PID controller whose integral doesn't wind up.
 
+part pid_proofs
+
 import ./fixed { Fixed, saturate }
 import ./integrator { Integrator }
 import ./limits { Limits }
@@ -103,8 +105,70 @@ pub fn Pid.update(edit self, elapsed_ms: u32, setpoint: Fixed, measurement: Fixe
   @output()
 }
 
+// Runs many identical scans, and returns the output. Until the derivative has died away, it has to
+// take them one at a time. That's two scans with no filter, and otherwise up to about 45 of the
+// filter's time constants. The rest take constant time.
+pub fn Pid.advance(
+  edit self,
+  scans: u32,
+  elapsed_ms: u32,
+  setpoint: Fixed,
+  measurement: Fixed,
+) -> Fixed {
+  claim same as Pid.scan_by_scan
+  claim never allocates
+  claim never frees
+
+  var done: u32 = 0
+  while done < scans and not @slope.is_settled(elapsed_ms, measurement) {
+    invariant done <= scans and self == Pid.scan_by_scan.after(done).self
+
+    _ = @update(elapsed_ms, setpoint, measurement)
+    done += 1
+  }
+
+  if done == scans { return @output() }
+
+  // Only the integral changes from here on, so the other scans add up to one long scan.
+  error = setpoint.minus(measurement)
+  spec change = @ki().times(error).raw * elapsed_ms
+  prove every i in Int(done) + 1..Int(scans) + 1 {
+    Pid.scan_by_scan.after(i).self.is_after_steady_scans(self, error, (i - done) * change)
+  } by {
+    one_more_steady_scan(
+      self,
+      Pid.scan_by_scan.after(i - 1).self,
+      elapsed_ms,
+      setpoint,
+      measurement,
+      (i - 1 - done) * change,
+    )
+  }
+
+  spec settled = self
+  rest_ms = u64(scans - done) * elapsed_ms
+  @control(rest_ms, error)
+  prove @ki().times(error).raw * rest_ms == (scans - done) * change
+  prove @is_after_steady_scans(settled, error, (scans - done) * change)
+  prove self == Pid.scan_by_scan.after(scans).self
+  @output()
+}
+
+fn Pid.scan_by_scan(
+  edit self,
+  scans: u32,
+  elapsed_ms: u32,
+  setpoint: Fixed,
+  measurement: Fixed,
+) -> Fixed {
+  for _ in 0..scans { _ = @update(elapsed_ms, setpoint, measurement) }
+  @output()
+}
+
 // Works out the terms for an error that has lasted for a time.
 inline fn Pid.control(edit self, time_ms: u64, error: Fixed) {
+  claim @is_after_steady_scans(old self, error, @ki().times(error).raw * time_ms)
+
   @proportional = @kp.times(error)
   @derivative = @kd.times(@slope.per_second).negated()
 

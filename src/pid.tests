@@ -105,3 +105,22 @@ test "it agrees with a floating-point controller" (
     expect (F64(output.raw) / F64(1 << 32) - expected).abs() < 0.000_01
   }
 }
+
+test "advancing is the same as updating" (filter_ms: u8, runs: List<(u8, u8, i8, i8)>) {
+  var pid = Pid(PidSettings { ..heater, kd: Fixed(5), filter_ms }), plain = copy pid
+  for (scans, ms, setpoint, measurement) in runs {
+    output = pid.advance(scans, ms, Fixed(setpoint), Fixed(measurement))
+    expect output == plain.scan_by_scan(scans, ms, Fixed(setpoint), Fixed(measurement))
+    expect pid == plain
+  }
+}
+
+// These would take minutes if they ran every scan.
+test "it advances over the most scans that there can be" {
+  var pid = Pid(PidSettings { ..heater, kd: Fixed(5), filter_ms: 1000 })
+  _ = pid.update(10, Fixed(50), Fixed(0))
+  expect pid.advance(u32.max_value(), 10, Fixed(50), Fixed(20)) == Fixed(100)
+  expect pid.derivative == Fixed.zero() and pid.integral() >= Fixed(40)
+  _ = pid.update(10, Fixed(50), Fixed(60))
+  expect pid.advance(u32.max_value(), 0, Fixed(50), Fixed(70)) == Fixed(0)
+}

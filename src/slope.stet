@@ -49,3 +49,9 @@ pub inline fn Slope.update(edit self, elapsed_ms: u32, reading: Fixed) {
   @per_second = saturate(weighted_sum / (Int(@filter_ms) + elapsed_ms))
   @previous = reading
 }
+
+// Returns true only if this scan would change nothing, however often it's repeated.
+pub fn Slope.is_settled(self, elapsed_ms: u32, reading: Fixed) -> Bool {
+  @previous is some(previous)
+    and (elapsed_ms == 0 or (previous == reading and @per_second.raw == 0))
+}
