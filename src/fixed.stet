@@ -102,7 +102,10 @@ Fixed is Shown {
 pub inline fn saturate(steps: i128) -> Fixed {
   claim result.raw == saturated(steps)
 
-  Fixed { raw: Int(steps.clamp(Int.min_value(), Int.max_value())) }
+  // One test of whether it fits is much quicker than a 128-bit clamp.
+  low_bits = Int.wrap(steps)
+  if low_bits == steps { return Fixed { raw: low_bits } }
+  if steps < 0 { Fixed.min_value() } else { Fixed.max_value() }
 }
 
 inline fn divide_to_nearest(dividend: i128, divisor: Int) -> i128 {

@@ -81,10 +81,14 @@ fn Integrator.scan_by_scan(edit self, scans: u32, elapsed_ms: u32, input: Fixed)
 // Integrates for a time, and also stops at the ends of a window. If the value is already outside
 // the window, it can move toward it, but isn't pulled there.
 internal inline fn Integrator.accumulate(edit self, time_ms: u64, input: Fixed, window: Limits) {
-  lowest = max(thousandths(@limits.low), min(@total, thousandths(window.low)))
-  highest = min(thousandths(@limits.high), max(@total, thousandths(window.high)))
   change = i128(@gain.times(input).raw) * time_ms
-  @total += change.clamp(lowest - @total, highest - @total)
+  if change >= 0 {
+    room = thousandths(min(@limits.high, window.high)) - @total
+    if room > 0 { @total += min(change, room) }
+  } else {
+    room = thousandths(max(@limits.low, window.low)) - @total
+    if room < 0 { @total += max(change, room) }
+  }
 }
 
 inline fn thousandths(value: Fixed) -> i128 { i128(value.raw) * ms_per_second }

@@ -106,8 +106,8 @@ pub fn Pid.update(edit self, elapsed_ms: u32, setpoint: Fixed, measurement: Fixe
 }
 
 // Runs many identical scans, and returns the output. Until the derivative has died away, it has to
-// take them one at a time. That's two scans with no filter, and otherwise up to about 45 of the
-// filter's time constants. The rest take constant time.
+// take them one at a time. That's up to two scans with no filter, and with one, up to about
+// 45 × (filter_ms / elapsed_ms + 1). The rest take constant time.
 pub fn Pid.advance(
   edit self,
   scans: u32,
