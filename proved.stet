@@ -3,7 +3,7 @@
 
 must be proved
 
-import ./blocks { OffDelay, OnDelay, ms_between }
+import ./blocks { Fixed, OffDelay, OnDelay, Pid, ms_between }
 
 // A 32-bit counter gives the true time between two scans, however often it has wrapped around.
 pub proof fn wraparound_is_harmless(earlier: Int, later: Int) {
@@ -42,4 +42,46 @@ pub fn turn_off_and_wait(edit timer: OffDelay, on_ms: u32, edge_ms: u32, scans_m
   }
 
   output
+}
+
+// Once a PI controller's output is pinned, more of the same error adds nothing to its integral.
+pub fn pin_and_wait(
+  edit pid: Pid,
+  scans: u32,
+  elapsed_ms: u32,
+  setpoint: Fixed,
+  measurement: Fixed,
+) -> Bool {
+  // If the limits are equal, the output doesn't show which side it's pinned from.
+  require pid.kd.raw == 0 and pid.output_limits.low < pid.output_limits.high
+  claim result
+
+  output = pid.update(elapsed_ms, setpoint, measurement)
+  integral = pid.integral()
+  for _ in 0..scans {
+    invariant pid.has_settings_of(old pid)
+    invariant pid.proportional == pid.kp.times(setpoint.minus(measurement))
+      and pid.derivative.raw == 0
+    invariant output < pid.output_limits.high or pid.integral() <= integral
+    invariant output > pid.output_limits.low or pid.integral() >= integral
+
+    _ = pid.update(elapsed_ms, setpoint, measurement)
+  }
+
+  (output < pid.output_limits.high or pid.integral() <= integral)
+    and (output > pid.output_limits.low or pid.integral() >= integral)
+}
+
+// Whatever came before, a PI heater comes off full power in the first scan that's too hot, and off
+// its lowest power in the first that's too cold.
+pub fn reverse_error(edit pid: Pid, elapsed_ms: u32, setpoint: Fixed, measurement: Fixed) -> Fixed {
+  spec limits = old pid.output_limits
+  spec push = (old pid.kp).times(setpoint.minus(measurement)).raw
+
+  require pid.kd.raw == 0 and pid.integral_limits() == pid.output_limits
+  require pid.output_limits.low < pid.output_limits.high
+  claim if push < 0 { result.raw < limits.high.raw }
+  claim if push > 0 { result.raw > limits.low.raw }
+
+  pid.update(elapsed_ms, setpoint, measurement)
 }
