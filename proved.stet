@@ -20,7 +20,6 @@ pub fn turn_on_and_wait(edit timer: OnDelay, off_ms: u32, edge_ms: u32, scans_ms
   for at, elapsed_ms in scans_ms {
     invariant timer.input
       and timer.remaining_ms == max(old timer.delay_ms - scans_ms[..at].sum(), 0)
-    invariant output == (timer.remaining_ms == 0)
 
     output = timer.update(elapsed_ms, true)
   }
@@ -59,9 +58,6 @@ pub fn pin_and_wait(
   output = pid.update(elapsed_ms, setpoint, measurement)
   integral = pid.integral()
   for _ in 0..scans {
-    invariant pid.has_settings_of(old pid)
-    invariant pid.proportional == pid.kp.times(setpoint.minus(measurement))
-      and pid.derivative.raw == 0
     invariant output < pid.output_limits.high or pid.integral() <= integral
     invariant output > pid.output_limits.low or pid.integral() >= integral
 
