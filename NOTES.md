@@ -12,3 +12,13 @@
 5. A timer never switches early, and always switches once its delay has passed, however long the machine has run.
 6. Advancing a block over many scans leaves it just as updating it that many times would.
 7. Updating a block never allocates, frees or panics.
+
+## Other rules
+- Both timers start with their output off. With a delay of 0, they follow their input in the same scan.
+- A `start` or a `reset` that's outside an integrator's clamp is moved to the nearer end.
+- An integrator's output is rounded toward 0, but the fraction is kept, so it doesn't matter how time is cut into scans.
+- A pinned output holds a PID's integral where it is, and doesn't drain it. The integral can still move the other way.
+- A PID's first scan has no derivative, and a new setpoint never causes one.
+- A scan of 0 ms updates a PID's proportional term, but leaves a change in the measurement for the next scan's derivative.
+- A PID's error, its slope and each product saturate separately. The three terms are then added exactly, and clamped once.
+- Advancing by 0 scans changes nothing, and returns the current output.
