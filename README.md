@@ -49,7 +49,7 @@ Each block has `update(elapsed_ms, …)`, which runs a scan and returns the outp
 - `start` is optional, and is 0 by default. For a PID it's the integral's first value.
 - A timer's delay starts at the scan that first sees its input change.
 - A PID's integral is clamped to `integral_limits`, which are the output's unless you set them. Set `filter_ms` to smooth the derivative of a noisy sensor. To retune one, make a new one with `start: pid.integral()`.
-- A rate limiter rounds each scan's move down to a whole step, so that it never exceeds its limit. A ramp can therefore take one scan longer than it would on paper, and at a 1 ms scan, a limit under 2.3e-7 a second (0.02 a day) doesn't move at all.
+- A rate limiter rounds each scan's move down to a whole step, so that it never exceeds its limit. A ramp therefore lags by up to a step for each scan, and at a 1 ms scan, a limit under 2.3e-7 a second (0.02 a day) doesn't move at all.
 - Two mistakes in a configuration are checked at run time, and panic: `Limits` whose `low` is above its `high`, and a negative rate limit. If an operator enters them, use `Limits.of`, which returns none, and test the rate limit first.
 
 On one x86-64 machine, bench/main.stet took about 8 ns for a timer's or a rate limiter's update, 25 ns for an integrator's and 50 ns for a PID's. `advance` takes constant time, except that a PID runs scans one by one until its derivative has died away. That's up to two scans with no filter, and about 45 × (`filter_ms` / `elapsed_ms` + 1) with one.
