@@ -4,6 +4,7 @@
 must be proved
 
 import ./blocks { Fixed, OffDelay, OnDelay, Pid, ms_between }
+import ./src/fixed { saturate }
 
 // A 32-bit counter gives the true time between two scans, however often it has wrapped around.
 pub proof fn wraparound_is_harmless(earlier: Int, later: Int) {
@@ -80,4 +81,39 @@ pub fn reverse_error(edit pid: Pid, elapsed_ms: u32, setpoint: Fixed, measuremen
   claim if push > 0 { result.raw > limits.low.raw }
 
   pid.update(elapsed_ms, setpoint, measurement)
+}
+
+// With no filter, a PID's derivative is -kd times the measurement's change per second since the
+// last scan, however long ago that was.
+pub fn measure_twice(
+  edit pid: Pid,
+  setpoint: Fixed,
+  first_ms: u32,
+  first: Fixed,
+  second_ms: u32,
+  second: Fixed,
+) -> Bool {
+  require pid.filter_ms() == 0 and first_ms > 0 and second_ms > 0
+  claim result
+
+  _ = pid.update(first_ms, setpoint, first)
+  _ = pid.update(second_ms, setpoint, second)
+  per_second = saturate((i128(second.raw) - first.raw) * 1000 / second_ms)
+  pid.derivative == pid.kd.times(per_second).negated()
+}
+
+// A new setpoint never kicks the actuator through the derivative. Two PIDs that differ only in
+// their setpoints have the same derivative in every scan.
+pub fn vary_setpoint(pid: Pid, setpoint: Fixed, scans: [(u32, Fixed, Fixed)]) -> Bool {
+  claim result
+
+  var steady = pid, varied = pid
+  for (elapsed_ms, other_setpoint, measurement) in scans {
+    invariant steady.has_derivative_of(varied)
+
+    _ = steady.update(elapsed_ms, setpoint, measurement)
+    _ = varied.update(elapsed_ms, other_setpoint, measurement)
+  }
+
+  steady.derivative == varied.derivative
 }

@@ -80,6 +80,7 @@ pub fn Pid.update(edit self, elapsed_ms: u32, setpoint: Fixed, measurement: Fixe
 
   claim result == @output() and @output_limits.low.raw <= result.raw <= @output_limits.high.raw
   claim @proportional == @kp.times(error) and @derivative == @kd.times(@slope.per_second).negated()
+  claim @slope.is_after_scan(old @slope, elapsed_ms, measurement)
 
   // The integral never asks for more than the output can give, so it stops once that's pinned.
   claim if @integral().raw > before { @demand() <= @output_limits.high.raw }
@@ -194,4 +195,9 @@ pub spec fn Pid.has_settings_of(self, other: Pid) -> Bool {
     and @filter_ms() == other.filter_ms()
     and @output_limits == other.output_limits
     and @integral_limits() == other.integral_limits()
+}
+
+// Whether the two have the same derivative, and all that the next one is worked out from.
+pub spec fn Pid.has_derivative_of(self, other: Pid) -> Bool {
+  @kd == other.kd and @slope == other.slope and @derivative == other.derivative
 }

@@ -55,6 +55,21 @@ test "the derivative opposes a rising measurement, and ignores a new setpoint" {
   expect pid.update(500, Fixed(90), Fixed(21)) == Fixed(-6)
 }
 
+test "the derivative is per second, however long the scan or large the measurement" {
+  seconds = each(1, 61, 3600, 4_294_967)
+  first = each(-1_000_000_000, 0, 1_000_000_000)
+  var pid = Pid(PidSettings { kp: Fixed.zero(), kd: Fixed(3), output_limits: Limits.widest() })
+  _ = pid.update(100, Fixed.zero(), Fixed(first))
+  expect pid.update(u32(seconds * 1000), Fixed.zero(), Fixed(first + 2 * seconds)) == Fixed(-6)
+}
+
+test "a scan of 0 ms leaves a change in the measurement for the next scan's derivative" {
+  var pid = Pid(PidSettings { kp: Fixed(1), kd: Fixed(3), output_limits: Limits.widest() })
+  _ = pid.update(100, Fixed(50), Fixed(20))
+  expect pid.update(0, Fixed(50), Fixed(21)) == Fixed(29)
+  expect pid.update(500, Fixed(50), Fixed(21)) == Fixed(23)
+}
+
 test "the integral is held when it's the derivative that pins the output" {
   var pid = Pid(PidSettings { ..heater, kd: Fixed(200) })
   _ = pid.update(0, Fixed(30), Fixed(21))
@@ -74,11 +89,8 @@ fn FloatPid.update(edit self, seconds: F64, error: F64, rise: F64) -> F64 {
   (others + @integral).clamp(0.0, 100.0)
 }
 
-test "it agrees with a floating-point controller" (
-  gains: (u8, u8, u8),
-  filter_ms: u16,
-  scans: List<(u8, i8, i8)>,
-) {
+// Each scan has its elapsed milliseconds, its setpoint and its measurement.
+fn compare_with_floats(gains: (u8, u8, u8), filter_ms: u32, scans: [(u32, i8, i8)]) {
   (kp, ki, kd) = gains
   var pid = Pid(PidSettings {
     kp: Fixed.ratio(kp, 16),
@@ -96,14 +108,38 @@ test "it agrees with a floating-point controller" (
   }
 
   var previous: i8? = none
-  for (delay, setpoint, measurement) in scans {
-    elapsed_ms = u32(delay) + 1
+  for (elapsed_ms, setpoint, measurement) in scans {
     rise = Int(measurement) - (previous else measurement)
     previous = measurement
     expected = model.update(F64(elapsed_ms) / 1000.0, F64(Int(setpoint) - measurement), F64(rise))
     output = pid.update(elapsed_ms, Fixed(setpoint), Fixed(measurement))
-    expect (F64(output.raw) / F64(1 << 32) - expected).abs() < 0.000_01
+    expect is_close(output, expected)
+
+    // A pinned output would hide a wrong derivative.
+    expect is_close(pid.derivative, -model.kd * model.slope)
   }
+}
+
+fn is_close(value: Fixed, expected: F64) -> Bool {
+  (F64(value.raw) / F64(1 << 32) - expected).abs() < 0.000_01
+}
+
+test "it agrees with a floating-point controller" (
+  gains: (u8, u8, u8),
+  filter_ms: u16,
+  scans: List<(u8, i8, i8)>,
+) {
+  compare_with_floats(gains, filter_ms, scans.map(scan => (u32(scan.0) + 1, scan.1, scan.2)))
+}
+
+type ScanMs = u32 where it > 0
+
+test "it agrees with a floating-point controller over scans and filters of any length" (
+  gains: (u8, u8, u8),
+  filter_ms: u32,
+  scans: List<(ScanMs, i8, i8)>,
+) {
+  compare_with_floats(gains, filter_ms, scans.map(scan => (u32(scan.0), scan.1, scan.2)))
 }
 
 test "advancing is the same as updating" (filter_ms: u8, runs: List<(u8, u8, i8, i8)>) {

@@ -19,19 +19,15 @@ pub fn Slope.new(filter_ms: u32) -> Slope {
 }
 
 pub inline fn Slope.update(edit self, elapsed_ms: u32, reading: Fixed) {
-  claim @filter_ms == old @filter_ms
-  claim if old @previous is some(previous) {
-    if elapsed_ms == 0 {
-      self == old self
-    } else {
-      @previous == reading
-        and @per_second.raw == saturated(
-          (old @per_second.raw * @filter_ms + (reading.raw - previous.raw) * 1000)
-            / (@filter_ms + elapsed_ms)
-        )
-    }
-  } else {
-    @previous == reading and @per_second == old @per_second
+  claim @is_after_scan(old self, elapsed_ms, reading)
+
+  // The filter never invents a slope. It only gets steeper in the direction that the reading moved.
+  claim if old @previous is some(previous) and reading.raw <= previous.raw {
+    @per_second.raw <= max(old @per_second.raw, 0)
+  }
+
+  claim if old @previous is some(previous) and reading.raw >= previous.raw {
+    @per_second.raw >= min(old @per_second.raw, 0)
   }
 
   previous = @previous else {
@@ -54,4 +50,14 @@ pub inline fn Slope.update(edit self, elapsed_ms: u32, reading: Fixed) {
 pub fn Slope.is_settled(self, elapsed_ms: u32, reading: Fixed) -> Bool {
   @previous is some(previous)
     and (elapsed_ms == 0 or (previous == reading and @per_second.raw == 0))
+}
+
+// Whether this is what one scan makes of `before`.
+pub spec fn Slope.is_after_scan(self, before: Slope, elapsed_ms: u32, reading: Fixed) -> Bool {
+  if @filter_ms != before.filter_ms { return false }
+  previous = before.previous else return @previous == reading and @per_second == before.per_second
+  if elapsed_ms == 0 { return self == before }
+
+  weighted_sum = before.per_second.raw * @filter_ms + (reading.raw - previous.raw) * 1000
+  @previous == reading and @per_second.raw == saturated(weighted_sum / (@filter_ms + elapsed_ms))
 }
