@@ -3,7 +3,7 @@
 
 must be proved
 
-import ./blocks { Fixed, OffDelay, OnDelay, Pid, ms_between }
+import ./blocks { Fixed, OffDelay, OnDelay, Pid, PidSettings, ms_between }
 import ./src/fixed { saturate }
 
 // A 32-bit counter gives the true time between two scans, however often it has wrapped around.
@@ -81,6 +81,25 @@ pub fn reverse_error(edit pid: Pid, elapsed_ms: u32, setpoint: Fixed, measuremen
   claim if push > 0 { result.raw > limits.low.raw }
 
   pid.update(elapsed_ms, setpoint, measurement)
+}
+
+// A PID has no derivative until its measurement changes, whatever that is at first.
+pub fn start_steady(
+  settings: PidSettings,
+  start: Fixed,
+  measurement: Fixed,
+  scans: [(u32, Fixed)],
+) -> Fixed {
+  claim result.raw == 0
+
+  var pid = Pid(settings, start)
+  for (elapsed_ms, setpoint) in scans {
+    invariant pid.has_only_measured(measurement)
+
+    _ = pid.update(elapsed_ms, setpoint, measurement)
+  }
+
+  pid.derivative
 }
 
 // With no filter, a PID's derivative is -kd times the measurement's change per second since the

@@ -20,6 +20,7 @@ Integrator is Equal
 // A start that's outside the limits is clamped to them.
 pub fn Integrator.new(gain: Fixed, limits: Limits, start: Fixed = Fixed.zero()) -> Integrator {
   claim result.gain == gain and result.limits == limits and result.output() == limits.clamp(start)
+  claim result.total == limits.clamp(start).raw * 1000
 
   Integrator { gain, limits, total: thousandths(limits.clamp(start)) }
 }
@@ -35,6 +36,9 @@ pub fn Integrator.output(self) -> Fixed {
 // Sets the value, which is clamped to the limits.
 pub fn Integrator.reset(edit self, value: Fixed) {
   claim @gain == old @gain and @limits == old @limits and @output() == @limits.clamp(value)
+
+  // Nothing from before is kept, not even a fraction of a step.
+  claim self == Integrator(old @gain, old @limits, value)
   claim never allocates
   claim never frees
 

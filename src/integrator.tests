@@ -34,6 +34,15 @@ test "a start or a reset that's outside the limits is clamped" {
   expect integrator.output() == Fixed(30)
 }
 
+test "a reset forgets the fraction of a step that was stored" {
+  sign = each(1, -1)
+  var integrator = Integrator(Fixed(1), Limits.widest())
+  _ = integrator.update(999, Fixed { raw: sign })
+  integrator.reset(Fixed(5 * sign))
+  expect integrator.update(999, Fixed { raw: sign }) == Fixed(5 * sign)
+  expect integrator.update(1, Fixed { raw: sign }).raw == Fixed(5 * sign).raw + sign
+}
+
 test "it doesn't matter how time is cut into scans" (
   gain: Fixed,
   limits: Limits,

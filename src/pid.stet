@@ -45,6 +45,11 @@ pub fn Pid.new(settings: PidSettings, start: Fixed = Fixed.zero()) -> Pid {
   claim result.filter_ms() == settings.filter_ms and result.output_limits == settings.output_limits
   claim result.integral_limits() == (settings.integral_limits else settings.output_limits)
   claim result.integral() == result.integral_limits().clamp(start)
+  claim result.integrator == Integrator(settings.ki, result.integral_limits(), start)
+
+  // Before its first scan, it asks for nothing but its start.
+  claim result.proportional.raw == 0 and result.derivative.raw == 0
+  claim result.output() == settings.output_limits.clamp(result.integral())
 
   integral_limits = settings.integral_limits else settings.output_limits
   Pid {
@@ -61,6 +66,7 @@ pub fn Pid.filter_ms(self) -> u32 { @slope.filter_ms }
 pub fn Pid.integral_limits(self) -> Limits { @integrator.limits }
 
 pub fn Pid.integral(self) -> Fixed {
+  claim result.raw == @integrator.total / 1000
   claim @integral_limits().low.raw <= result.raw <= @integral_limits().high.raw
 
   @integrator.output()
@@ -200,4 +206,11 @@ pub spec fn Pid.has_settings_of(self, other: Pid) -> Bool {
 // Whether the two have the same derivative, and all that the next one is worked out from.
 pub spec fn Pid.has_derivative_of(self, other: Pid) -> Bool {
   @kd == other.kd and @slope == other.slope and @derivative == other.derivative
+}
+
+// Whether it has no slope, and no earlier measurement that differs from this one.
+pub spec fn Pid.has_only_measured(self, measurement: Fixed) -> Bool {
+  @derivative.raw == 0
+    and @slope.per_second.raw == 0
+    and (@slope.previous else measurement) == measurement
 }

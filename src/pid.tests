@@ -1,6 +1,14 @@
 const percent = Limits { low: Fixed(0), high: Fixed(100) }
 const heater = PidSettings { kp: Fixed(2), ki: Fixed(1), output_limits: percent }
 
+test "before its first scan, it asks for nothing but its start" {
+  pid = Pid(PidSettings { ..heater, kd: Fixed(5) })
+  expect pid.output() == Fixed.zero()
+  expect pid.proportional == Fixed.zero() and pid.derivative == Fixed.zero()
+  expect Pid(heater, start: Fixed(40)).output() == Fixed(40)
+  expect Pid(heater, start: Fixed(140)).integral() == Fixed(100)
+}
+
 test "the output is the sum of the terms" {
   var pid = Pid(heater)
   expect pid.update(500, Fixed(30), Fixed(20)) == Fixed(25)
