@@ -44,6 +44,21 @@ pub fn turn_off_and_wait(edit timer: OffDelay, on_ms: u32, edge_ms: u32, scans_m
   output
 }
 
+// An input that's already on at power-up has to last for the whole delay too.
+pub fn power_up_and_wait(delay_ms: u32, edge_ms: u32, scans_ms: [u32]) -> Bool {
+  claim result == (scans_ms.sum() >= delay_ms)
+
+  var timer = OnDelay(delay_ms)
+  var output = timer.update(edge_ms, true)
+  for at, elapsed_ms in scans_ms {
+    invariant timer.input and timer.remaining_ms == max(delay_ms - scans_ms[..at].sum(), 0)
+
+    output = timer.update(elapsed_ms, true)
+  }
+
+  output
+}
+
 // Once a PI controller's output is pinned, more of the same error adds nothing to its integral.
 pub fn pin_and_wait(
   edit pid: Pid,

@@ -10,11 +10,12 @@ pub type OnDelay {
   pub readonly remaining_ms: u32,
   pub readonly input: Bool,
 }
+  claim if @input { @remaining_ms <= @delay_ms } else { @remaining_ms == @delay_ms }
 
 OnDelay is Equal
 
 pub fn OnDelay.new(delay_ms: u32) -> OnDelay {
-  claim result.delay_ms == delay_ms and not result.input
+  claim result.delay_ms == delay_ms and not result.input and not result.output()
 
   OnDelay { delay_ms, remaining_ms: delay_ms, input: false }
 }
@@ -27,7 +28,7 @@ pub fn OnDelay.update(edit self, elapsed_ms: u32, input: Bool) -> Bool {
     == if input and old @input { max(old @remaining_ms - elapsed_ms, 0) } else { @delay_ms }
 
   claim @delay_ms == old @delay_ms and @input == input
-  claim result == (input and @remaining_ms == 0)
+  claim result == (input and @remaining_ms == 0) and result == @output()
   claim never allocates
   claim never frees
 
@@ -78,7 +79,8 @@ OffDelay is Equal
 
 // The timer starts as if its input had been off for a long time, so its output is off.
 pub fn OffDelay.new(delay_ms: u32) -> OffDelay {
-  claim result.delay_ms() == delay_ms and not result.output()
+  claim result.delay_ms() == delay_ms and not result.input() and not result.output()
+  claim result.remaining_ms() == 0
 
   OffDelay { off_timer: OnDelay { delay_ms, remaining_ms: 0, input: true } }
 }
@@ -92,7 +94,14 @@ pub fn OffDelay.remaining_ms(self) -> u32 { @off_timer.remaining_ms }
 
 // Runs one scan, and returns the output.
 pub fn OffDelay.update(edit self, elapsed_ms: u32, input: Bool) -> Bool {
-  claim @delay_ms() == (old self).delay_ms()
+  claim @remaining_ms()
+    == if input or (old self).input() {
+      @delay_ms()
+    } else {
+      max((old self).remaining_ms() - elapsed_ms, 0)
+    }
+
+  claim @delay_ms() == (old self).delay_ms() and @input() == input
   claim result == (input or @remaining_ms() > 0) and result == @output()
   claim never allocates
   claim never frees

@@ -1,5 +1,12 @@
 const longest_ms = u32.max_value()
 
+test "a new on-delay has its whole delay to wait, and a new off-delay has none" {
+  on = OnDelay(100)
+  expect not on.input and not on.output() and on.remaining_ms == 100
+  off = OffDelay(100)
+  expect not off.input() and not off.output() and off.remaining_ms() == 0
+}
+
 test "an on-delay starts at the scan that first sees its input" {
   var timer = OnDelay(100)
   expect not timer.update(5000, true)
@@ -40,6 +47,11 @@ test "both timers agree with a clock that never wraps" (delay_ms: u32, scans: Li
     has_lasted = now - changed_at >= delay_ms
     expect on.update(elapsed_ms, input) == (input and has_lasted)
     expect off.update(elapsed_ms, input) == (input or not has_lasted)
+    expect on.input == input and off.input() == input
+
+    left_ms = max(changed_at + delay_ms - now, 0)
+    expect on.remaining_ms == if input { left_ms } else { delay_ms }
+    expect off.remaining_ms() == if input { delay_ms } else { left_ms }
   }
 }
 
