@@ -1,5 +1,7 @@
 // An integrator with a clamp.
 
+import cost
+
 import ./fixed { Fixed, ms_per_second }
 import ./limits { Limits }
 
@@ -62,6 +64,7 @@ pub fn Integrator.update(edit self, elapsed_ms: u32, input: Fixed) -> Fixed {
 // Runs many identical scans in constant time, and returns the output.
 pub fn Integrator.advance(edit self, scans: u32, elapsed_ms: u32, input: Fixed) -> Fixed {
   claim same as Integrator.scan_by_scan
+  claim cost.steps() == 0
   claim never allocates
   claim never frees
 
