@@ -2,10 +2,12 @@
 
 part pid_proofs
 
+import cost
+
 import ./fixed { Fixed, saturate }
 import ./integrator { Integrator }
 import ./limits { Limits }
-import ./slope { Slope }
+import ./slope { Slope, most_scans_to_settle, one_scan_closer }
 
 // The error is the setpoint minus the measurement. If more output lowers the measurement, as it
 // does in a cooler, make the gains negative.
@@ -123,14 +125,19 @@ pub fn Pid.advance(
   measurement: Fixed,
 ) -> Fixed {
   claim same as Pid.scan_by_scan
+  claim cost.steps() <= most_scans_to_settle(@filter_ms(), elapsed_ms)
   claim never allocates
   claim never frees
 
   var done: u32 = 0
   while done < scans and not @slope.is_settled(elapsed_ms, measurement) {
     invariant done <= scans and self == Pid.scan_by_scan.after(done).self
+    invariant cost.steps() + @slope.scans_left(elapsed_ms, measurement)
+      <= most_scans_to_settle(@filter_ms(), elapsed_ms)
 
+    spec before = @slope
     _ = @update(elapsed_ms, setpoint, measurement)
+    proof one_scan_closer(before, @slope, elapsed_ms, measurement)
     done += 1
   }
 

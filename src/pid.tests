@@ -168,3 +168,11 @@ test "it advances over the most scans that there can be" {
   _ = pid.update(10, Fixed(50), Fixed(60))
   expect pid.advance(u32.max_value(), 0, Fixed(50), Fixed(70)) == Fixed(0)
 }
+
+test "a freezer advances as quickly, though its gains and its measurement are negative" {
+  cooler = PidSettings { kp: Fixed(-2), ki: Fixed(-1), kd: Fixed(-5), output_limits: percent }
+  var pid = Pid(PidSettings { ..cooler, filter_ms: 1000 })
+  _ = pid.update(10, Fixed(-20), Fixed(-19))
+  expect pid.advance(u32.max_value(), 10, Fixed(-20), Fixed(-18)) == Fixed(100)
+  expect pid.derivative == Fixed.zero() and pid.integral() == Fixed(96)
+}

@@ -1,5 +1,7 @@
 // The filtered rate of change that a PID's derivative term is made from.
 
+part slope_proofs
+
 import ./fixed { Fixed, ms_per_second, saturate, saturated }
 
 // A sensor's reading moves in jumps, and each would look like a steep slope in a short scan. So the
@@ -60,4 +62,9 @@ pub spec fn Slope.is_after_scan(self, before: Slope, elapsed_ms: u32, reading: F
 
   weighted_sum = before.per_second.raw * @filter_ms + (reading.raw - previous.raw) * 1000
   @previous == reading and @per_second.raw == saturated(weighted_sum / (@filter_ms + elapsed_ms))
+}
+
+// A slope has settled after this many identical scans, whatever came before.
+pub spec fn most_scans_to_settle(filter_ms: Int, elapsed_ms: Int) -> Int {
+  if filter_ms == 0 or elapsed_ms == 0 { 2 } else { 64 * (filter_ms / elapsed_ms + 2) }
 }

@@ -39,3 +39,15 @@ test "the steepest slopes saturate" {
   slope.update(1, Fixed.min_value())
   expect slope.per_second == Fixed.min_value()
 }
+
+test "the steepest slope settles within 45 time constants, at any reading" {
+  reading = each(Fixed.min_value(), Fixed(-18), Fixed.zero(), Fixed.max_value())
+  steepest = each(Fixed.min_value(), Fixed.max_value())
+  filter_ms = u32(each(0, 1, 1000))
+  elapsed_ms = u32(each(1, 10, 60_000))
+
+  var slope = Slope { filter_ms, per_second: steepest, previous: Fixed(1) }
+  most_scans = if filter_ms == 0 { 2 } else { 45 * (filter_ms + elapsed_ms) / elapsed_ms }
+  for _ in 0..most_scans { slope.update(elapsed_ms, reading) }
+  expect slope.is_settled(elapsed_ms, reading)
+}
