@@ -164,7 +164,17 @@ pub fn Pid.advance(
   @control(rest_ms, error)
   prove @ki().times(error).raw * rest_ms == (scans - done) * change
   prove @is_after_steady_scans(settled, error, (scans - done) * change)
-  prove self == Pid.scan_by_scan.after(scans).self
+  prove self == Pid.scan_by_scan.after(scans).self by {
+    // Without this, the search takes many seconds.
+    steady_scans_end_alike(
+      self,
+      Pid.scan_by_scan.after(scans).self,
+      settled,
+      error,
+      (scans - done) * change,
+    )
+  }
+
   @output()
 }
 

@@ -48,3 +48,10 @@ proof fn one_more_steady_scan(
   claim pid.updated(elapsed_ms, setpoint, measurement)
     .is_after_steady_scans(start, error, so_far + change)
 }
+
+// Steady scans can only leave a PID in one state.
+proof fn steady_scans_end_alike(a: Pid, b: Pid, start: Pid, error: Fixed, change: Int) {
+  require a.is_after_steady_scans(start, error, change)
+  require b.is_after_steady_scans(start, error, change)
+  claim a == b
+}
