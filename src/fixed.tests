@@ -54,3 +54,24 @@ test "it's shown as a decimal" {
   expect "{Fixed(100)} {Fixed.zero()} {Fixed.ratio(-1, 10)}" == "100 0 -0.1"
   expect "{Fixed.ratio(2, 3)} {smallest}" == "0.666666667 -2147483648"
 }
+
+test "a number that rounds to 0 is shown without a sign" {
+  expect "{step} {Fixed { raw: -1 }} {Fixed { raw: -2 }}" == "0 0 0"
+  expect "{Fixed { raw: 3 }} {Fixed { raw: -3 }}" == "0.000000001 -0.000000001"
+}
+
+test "rounding for display carries into the whole part" {
+  expect "{Fixed(-10).plus(step)} {largest}" == "-10 2147483648"
+}
+
+test "what's shown reads back as the nearest billionth" (whole: i32, steps: u32) {
+  value = Fixed { raw: Int(whole) * (1 << 32) + steps }
+  text = "{value}"
+  (before_point, after_point) = text.cut('.')
+  fraction = after_point else ""
+  billionths = "{before_point}{fraction.pad_end(9, '0')}".to_int() else panic("not a number")
+
+  expect billionths == value.raw.mul_div(1_000_000_000, 1 << 32, :half_up)
+  expect text.starts_with("-") == (billionths < 0)
+  expect not text.ends_with(".") and not fraction.ends_with("0")
+}
