@@ -124,6 +124,9 @@ pub spec fn saturated(exact: Int) -> Int { max(-(1 << 63), min(exact, (1 << 63) 
 pub spec fn nearest(dividend: Int, divisor: Int) -> Int {
   require divisor != 0
   claim 2 * (result * divisor - dividend).abs() <= divisor.abs()
+  claim if 2 * (result * divisor - dividend).abs() == divisor.abs() {
+    (result * divisor).abs() > dividend.abs()
+  }
 
   half = divisor.abs() / 2
   (if dividend < 0 { dividend - half } else { dividend + half }) / divisor

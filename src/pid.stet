@@ -94,6 +94,15 @@ pub fn Pid.update(edit self, elapsed_ms: u32, setpoint: Fixed, measurement: Fixe
   claim if @integral().raw > before { @demand() <= @output_limits.high.raw }
   claim if @integral().raw < before { @demand() >= @output_limits.low.raw }
 
+  // Nor does it store a fraction of a step past that.
+  claim if @integrator.total > old @integrator.total {
+    @integrator.total <= (@output_limits.high.raw - @proportional.raw - @derivative.raw) * 1000
+  }
+
+  claim if @integrator.total < old @integrator.total {
+    @integrator.total >= (@output_limits.low.raw - @proportional.raw - @derivative.raw) * 1000
+  }
+
   // It moves by ki × error × time, and only stops short at its own clamp or a pinned output.
   claim min(old @integrator.total, unpinned_total) <= @integrator.total
   claim @integrator.total <= max(old @integrator.total, unpinned_total)
