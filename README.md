@@ -48,7 +48,9 @@ Each block has `update(elapsed_ms, …)`, which runs a scan and returns the outp
 
 - `start` is optional, and is 0 by default. For a PID it's the integral's first value.
 - A timer's delay starts at the scan that first sees its input change.
-- A PID's integral is clamped to `integral_limits`, which are the output's unless you set them. Set `filter_ms` to smooth the derivative of a noisy sensor. To retune one, make a new one with `start: pid.integral()`.
+- A PID's integral is clamped to `integral_limits`, which are the output's unless you set them. Set `filter_ms` to smooth the derivative of a noisy sensor.
+- A PID's `start` sets only its integral, so taking over from manual control with the actuator's position bumps the output unless the error is 0. The first scan adds kp × error, and that scan's ki × error × time. With kp 6, ki 0.1, a start of 40 and an error of 5, a first scan of 100 ms gives 70.05.
+- To retune a PID, make a new one with `start: pid.integral()`. That keeps the integral, within the new clamp, but it can bump the output too. In the first scan, the output jumps by the change in kp times the error, and the derivative starts again from 0. Until that scan, `output()` has only the integral.
 - A rate limiter rounds each scan's move down to a whole step, so that it never exceeds its limit. A ramp therefore lags by up to a step for each scan, and at a 1 ms scan, a limit under 2.3e-7 a second (0.02 a day) doesn't move at all.
 - Two mistakes in a configuration are checked at run time, and panic: `Limits` whose `low` is above its `high`, and a negative rate limit. If an operator enters them, use `Limits.of`, which returns none, and test the rate limit first.
 

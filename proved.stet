@@ -98,6 +98,38 @@ pub fn reverse_error(edit pid: Pid, elapsed_ms: u32, setpoint: Fixed, measuremen
   pid.update(elapsed_ms, setpoint, measurement)
 }
 
+// A PID that takes over from manual control jumps by kp × error, before any time has passed.
+pub fn take_over(
+  settings: PidSettings,
+  position: Fixed,
+  setpoint: Fixed,
+  measurement: Fixed,
+) -> Fixed {
+  spec limits = settings.output_limits
+  spec integral = (settings.integral_limits else limits).clamp(position).raw
+  spec jump = settings.kp.times(setpoint.minus(measurement)).raw
+
+  claim result.raw == max(limits.low.raw, min(integral + jump, limits.high.raw))
+
+  var pid = Pid(settings, start: position)
+  pid.update(0, setpoint, measurement)
+}
+
+// With no error, it takes over without a bump from any position that's within its limits.
+pub fn take_over_at_setpoint(
+  settings: PidSettings,
+  position: Fixed,
+  elapsed_ms: u32,
+  setpoint: Fixed,
+) -> Fixed {
+  require settings.output_limits.clamp(position) == position
+  require (settings.integral_limits else settings.output_limits).clamp(position) == position
+  claim result == position
+
+  var pid = Pid(settings, start: position)
+  pid.update(elapsed_ms, setpoint, setpoint)
+}
+
 // A PID has no derivative until its measurement changes, whatever that is at first.
 pub fn start_steady(
   settings: PidSettings,

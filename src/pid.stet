@@ -40,8 +40,10 @@ pub type Pid {
 
 Pid is Equal
 
-// `start` is the integral's first value. To take over from manual control without a bump, pass the
-// actuator's position.
+// `start` is the integral's first value, and is clamped to the integral's limits. The first scan
+// adds kp × error to it, and that scan's ki × error × time. So if you pass the actuator's position
+// to take over from manual control, the output jumps by that much, as far as its limits allow.
+// There's no bump if the error is 0.
 pub fn Pid.new(settings: PidSettings, start: Fixed = Fixed.zero()) -> Pid {
   claim result.kp == settings.kp and result.ki() == settings.ki and result.kd == settings.kd
   claim result.filter_ms() == settings.filter_ms and result.output_limits == settings.output_limits

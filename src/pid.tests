@@ -16,6 +16,24 @@ test "the output is the sum of the terms" {
   expect pid.update(1000, Fixed(30), Fixed(31)) == Fixed(2)
 }
 
+test "taking over from manual control bumps the output, unless the error is 0" {
+  oven = PidSettings { kp: Fixed(6), ki: Fixed.ratio(1, 10), output_limits: percent }
+  var cold = Pid(oven, start: Fixed(40)), ready = Pid(oven, start: Fixed(40))
+  expect cold.update(100, Fixed(180), Fixed(175)).to_int(1_000_000) == 70_050_000
+  expect ready.update(100, Fixed(180), Fixed(180)) == Fixed(40)
+}
+
+test "retuning keeps the integral, but the output jumps with kp and loses its derivative" {
+  settings = PidSettings { ..heater, kd: Fixed(3), filter_ms: 1000 }
+  var pid = Pid(settings, start: Fixed(40))
+  _ = pid.update(0, Fixed(30), Fixed(18))
+  expect pid.update(1000, Fixed(30), Fixed(20)) == Fixed(67) and pid.derivative == Fixed(-3)
+
+  var retuned = Pid(PidSettings { ..settings, kp: Fixed(4) }, start: pid.integral())
+  expect retuned.output() == Fixed(50)
+  expect retuned.update(0, Fixed(30), Fixed(20)) == Fixed(67 + (4 - 2) * 10 + 3)
+}
+
 test "the integral stops where the output is pinned, and the output comes off at once" {
   var pid = Pid(heater)
   for _ in 0..1000 {
