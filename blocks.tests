@@ -29,3 +29,30 @@ test "limits that are the wrong way round panic" {
     ..,
   }
 }
+
+test "README.md's example gives the values that it shows" {
+  percent = Limits { low: Fixed(0), high: Fixed(100) }
+  var ramp = RateLimiter(Fixed(2), start: Fixed(20))
+  var heater = Pid(PidSettings { kp: Fixed(4), ki: Fixed.ratio(1, 10), output_limits: percent })
+  var alarm = OnDelay(60_000)
+
+  elapsed_ms = ms_between(0xffff_ff00, 244)
+  temperature = Fixed.ratio(185, 10)
+  setpoint = ramp.update(elapsed_ms, Fixed(180))
+  power = heater.update(elapsed_ms, setpoint, temperature)
+  is_stuck = alarm.update(elapsed_ms, power == percent.high)
+  expect "{elapsed_ms} {setpoint} {power} {is_stuck}" == "500 21 10.125 false"
+
+  expect heater.advance(7200, 500, setpoint, temperature) == Fixed(100)
+  expect heater.integral() == Fixed(90)
+}
+
+test "a start, a gain or a filter that's left out is 0" {
+  widest = Limits.widest()
+  zero = Fixed.zero()
+  expect Integrator(Fixed(1), widest) == Integrator(Fixed(1), widest, start: zero)
+  expect RateLimiter(Fixed(1)) == RateLimiter(Fixed(1), start: zero)
+
+  pid = Pid(PidSettings { kp: Fixed(1), output_limits: widest })
+  expect pid.integral() == zero and pid.ki() == zero and pid.kd == zero and pid.filter_ms() == 0
+}
