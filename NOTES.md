@@ -15,10 +15,12 @@
 
 ## Other rules
 - Both timers start with their output off. With a delay of 0, they follow their input in the same scan.
-- A `start` or a `reset` that's outside an integrator's clamp is moved to the nearer end.
+- A new on-delay's `remaining_ms` is its whole delay, and a new off-delay's is 0.
+- A `start` or a `reset` that's outside an integrator's clamp is moved to the nearer end. A `reset` also drops any stored fraction of a step.
 - An integrator's output is rounded toward 0, but the fraction is kept, so it doesn't matter how time is cut into scans.
 - A pinned output holds a PID's integral where it is, and doesn't drain it. The integral can still move the other way.
 - A PID's first scan has no derivative, and a new setpoint never causes one.
 - A scan of 0 ms updates a PID's proportional term, but leaves a change in the measurement for the next scan's derivative.
 - A PID's error, its slope and each product saturate separately. The three terms are then added exactly, and clamped once.
 - Advancing by 0 scans changes nothing, and returns the current output.
+- A `Fixed` prints to nine decimal places, without trailing zeros. One that rounds to 0 has no minus sign.

@@ -59,15 +59,23 @@ On one x86-64 machine, bench/main.stet took about 8 ns for a timer's or a rate l
 ## What's proved
 For every input:
 - Each of `Fixed`'s operations and conversions gives the rounded exact answer if that fits, and otherwise the nearer bound.
-- An integrator adds exactly its rate times the elapsed time, up to its clamp, and stores nothing past it. The rate is gain × input, as a `Fixed`.
+- An integrator adds exactly its rate times the elapsed time, up to its clamp, and stores nothing past it. The rate is gain × input, as a `Fixed`. A new or reset one holds exactly its clamped value, and nothing from before.
 - A PID's output and integral stay within their limits. The integral moves by ki × error × time, and stops short only at its clamp or a pinned output. It never moves toward a limit further than it takes to pin the output.
-- With no derivative and the default clamp, a PID's output comes off a limit in the first scan whose proportional term points away from it.
+- With a kd of 0, the default clamp and two different limits, a PID's output comes off a limit in the first scan whose proportional term points away from it.
+- A PID's output is the clamped sum of its terms. The proportional term is kp × error, and the derivative is -kd × the measurement's slope. With no filter, that slope is the change per second, over a scan of any length above 0. With one, it's the mean of that and the last slope, weighted by `elapsed_ms` and `filter_ms`. It's rounded toward 0, and saturates.
+- A PID has no derivative until its measurement changes, and the setpoint never affects the derivative.
+- A new PID's output is its clamped `start`. A first scan of 0 ms adds just kp × error, and with no error, a first scan of any length adds nothing.
 - A rate limiter's update never moves by more than its limit times the elapsed time, never passes its input, and otherwise moves as far as it may.
-- After its input changes, a timer switches in exactly the first scan by which its delay has passed. `ms_between` gives the true time across a counter's wraparound, for readings less than 49.7 days apart.
+- After its input changes, a timer switches in exactly the first scan by which its delay has passed, and `remaining_ms` counts down to that. Both start off, and an on-delay waits even if its input is on from the first scan. `ms_between` gives the true time across a counter's wraparound, for readings less than 49.7 days apart.
 - `advance` leaves each block exactly as that many updates would, and returns the same output.
+- A timer's, an integrator's or a rate limiter's `advance` runs no loop. A PID's runs at most two single scans with no filter, and 64 × (`filter_ms` / `elapsed_ms` + 2) with one.
 - No `update` or `advance` allocates, frees, panics or runs forever.
 
+The proofs stop at the blocks. They say nothing of whether a tuning suits your plant, and they count loops, not nanoseconds. The compiler checks the heap rule on this package's own code, and doesn't check it again in your program, so put `claim never allocates` and `claim never frees` on your scan function, as the demo does.
+
 ## What's only tested
-- That the PID's derivative, with its filter, behaves like a floating-point controller's, and that the loop settles a simulated oven.
+- That the PID, with its filter, agrees with a floating-point controller, and that the loop settles a simulated oven.
+- The tighter figure of 45 × (`filter_ms` / `elapsed_ms` + 1) scans for a PID's `advance`.
+- How a retune bumps the output, and that a `start` or a setting that's left out is 0.
 - How a `Fixed` is printed.
-- That `advance` is quick over billions of scans.
+- That reversed `Limits` and a negative rate limit panic. Those two are checked at run time.
