@@ -68,14 +68,14 @@ For every input:
 - A rate limiter's update never moves by more than its limit times the elapsed time, never passes its input, and otherwise moves as far as it may.
 - After its input changes, a timer switches in exactly the first scan by which its delay has passed, and `remaining_ms` counts down to that. Both start off, and an on-delay waits even if its input is on from the first scan. `ms_between` gives the true time across a counter's wraparound, for readings less than 49.7 days apart.
 - `advance` leaves each block exactly as that many updates would, and returns the same output.
-- A timer's, an integrator's or a rate limiter's `advance` runs no loop. A PID's runs at most two single scans with no filter, and 64 × (`filter_ms` / `elapsed_ms` + 2) with one.
+- A PID's `advance` waits at most two single scans for its derivative to die away with no filter, and 64 × (`filter_ms` / `elapsed_ms` + 2) with one.
 - No `update` or `advance` allocates, frees, panics or runs forever.
 
-The proofs stop at the blocks. They say nothing of whether a tuning suits your plant, and they count loops, not nanoseconds. The compiler checks the heap rule on this package's own code, and doesn't check it again in your program, so put `claim never allocates` and `claim never frees` on your scan function, as the demo does.
+The proofs stop at the blocks. They say nothing of whether a tuning suits your plant, or of how long a call takes. The compiler checks the heap rule on this package's own code, and doesn't check it again in your program, so put `claim never allocates` and `claim never frees` on your scan function, as the demo does.
 
 ## What's only tested
 - That the PID, with its filter, agrees with a floating-point controller, and that the loop settles a simulated oven.
-- The tighter figure of 45 × (`filter_ms` / `elapsed_ms` + 1) scans for a PID's `advance`.
+- That each block's `advance` is quick over billions of scans, and the tighter figure of 45 × (`filter_ms` / `elapsed_ms` + 1) single scans for a PID's.
 - How a retune bumps the output, and that a `start` or a setting that's left out is 0.
 - How a `Fixed` is printed.
 - That reversed `Limits` and a negative rate limit panic. Those two are checked at run time.

@@ -56,3 +56,47 @@ test "a start, a gain or a filter that's left out is 0" {
   pid = Pid(PidSettings { kp: Fixed(1), output_limits: widest })
   expect pid.integral() == zero and pid.ki() == zero and pid.kd == zero and pid.filter_ms() == 0
 }
+
+// The next four would run out of time if `advance` took its scans singly, for any input.
+const most_scans = u32.max_value()
+
+test "timers advance over the most scans at once" (delay_ms: u32, first: Bool, input: Bool) {
+  var on = OnDelay(delay_ms), off = OffDelay(delay_ms)
+  _ = on.update(0, first)
+  _ = off.update(0, first)
+  expect on.advance(most_scans, 2, input) == input and off.advance(most_scans, 2, input) == input
+}
+
+test "an integrator advances over the most scans at once" (
+  gain: Fixed,
+  limits: Limits,
+  start: Fixed,
+  input: Fixed,
+) {
+  var often = Integrator(gain, limits, start), once = Integrator(gain, limits, start)
+  expect often.advance(most_scans, 1, input) == once.update(most_scans, input)
+}
+
+test "a rate limiter advances over the most scans at once" (
+  limit: u32,
+  start: Fixed,
+  input: Fixed,
+) {
+  // This limit is a whole number of steps in each scan, so nothing is rounded.
+  var often = RateLimiter(Fixed { raw: Int(limit) * 1000 }, start), once = copy often
+  expect often.advance(most_scans, 1, input) == once.update(most_scans, input)
+}
+
+test "a PID advances over the most scans at once" (
+  settings: PidSettings,
+  elapsed_ms: u32,
+  setpoint: Fixed,
+  first: Fixed,
+  measurement: Fixed,
+) {
+  // A long filter rightly takes many single scans.
+  var pid = Pid(PidSettings { ..settings, filter_ms: settings.filter_ms % 8 })
+  _ = pid.update(elapsed_ms, setpoint, first)
+  _ = pid.advance(most_scans, elapsed_ms, setpoint, measurement)
+  expect pid.derivative == Fixed.zero()
+}

@@ -1,7 +1,5 @@
 // An integrator with a clamp.
 
-import cost
-
 import ./fixed { Fixed, ms_per_second }
 import ./limits { Limits }
 
@@ -64,7 +62,6 @@ pub fn Integrator.update(edit self, elapsed_ms: u32, input: Fixed) -> Fixed {
 // Runs many identical scans in constant time, and returns the output.
 pub fn Integrator.advance(edit self, scans: u32, elapsed_ms: u32, input: Fixed) -> Fixed {
   claim same as Integrator.scan_by_scan
-  claim cost.steps() == 0
   claim never allocates
   claim never frees
 

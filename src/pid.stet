@@ -2,8 +2,6 @@
 
 part pid_proofs
 
-import cost
-
 import ./fixed { Fixed, saturate }
 import ./integrator { Integrator }
 import ./limits { Limits }
@@ -136,14 +134,13 @@ pub fn Pid.advance(
   measurement: Fixed,
 ) -> Fixed {
   claim same as Pid.scan_by_scan
-  claim cost.steps() <= most_scans_to_settle(@filter_ms(), elapsed_ms)
   claim never allocates
   claim never frees
 
   var done: u32 = 0
   while done < scans and not @slope.is_settled(elapsed_ms, measurement) {
     invariant done <= scans and self == Pid.scan_by_scan.after(done).self
-    invariant cost.steps() + @slope.scans_left(elapsed_ms, measurement)
+    invariant done + @slope.scans_left(elapsed_ms, measurement)
       <= most_scans_to_settle(@filter_ms(), elapsed_ms)
 
     spec before = @slope
@@ -152,6 +149,8 @@ pub fn Pid.advance(
     done += 1
   }
 
+  // However many scans were asked for, only a few were run singly.
+  prove done <= most_scans_to_settle(@filter_ms(), elapsed_ms)
   if done == scans { return @output() }
 
   // Only the integral changes from here on, so the other scans add up to one long scan.

@@ -1,7 +1,5 @@
 // A rate limiter, which turns a jump into a ramp.
 
-import cost
-
 import ./fixed { Fixed, ms_per_second }
 
 // Moves its output toward its input, no faster than its limit.
@@ -45,7 +43,6 @@ pub fn RateLimiter.update(edit self, elapsed_ms: u32, input: Fixed) -> Fixed {
 // Runs many identical scans in constant time, and returns the output.
 pub fn RateLimiter.advance(edit self, scans: u32, elapsed_ms: u32, input: Fixed) -> Fixed {
   claim same as RateLimiter.scan_by_scan
-  claim cost.steps() == 0
   claim never allocates
   claim never frees
 

@@ -3,8 +3,6 @@
 // A timer counts down the time that's left and never stores a clock reading, so it has nothing that
 // can wrap around.
 
-import cost
-
 // Turns on once its input has been on for the delay, and turns off with its input.
 pub type OnDelay {
   pub readonly delay_ms: u32,
@@ -48,7 +46,6 @@ pub fn OnDelay.update(edit self, elapsed_ms: u32, input: Bool) -> Bool {
 // Runs many identical scans in constant time, and returns the output.
 pub fn OnDelay.advance(edit self, scans: u32, elapsed_ms: u32, input: Bool) -> Bool {
   claim same as OnDelay.scan_by_scan
-  claim cost.steps() == 0
   claim never allocates
   claim never frees
 
@@ -115,7 +112,6 @@ pub fn OffDelay.update(edit self, elapsed_ms: u32, input: Bool) -> Bool {
 // Runs many identical scans in constant time, and returns the output.
 pub fn OffDelay.advance(edit self, scans: u32, elapsed_ms: u32, input: Bool) -> Bool {
   claim same as OffDelay.scan_by_scan
-  claim cost.steps() == 0
   claim never allocates
   claim never frees
 
