@@ -64,7 +64,7 @@ For every input:
 - With a kd of 0, the default clamp and two different limits, a PID's output comes off a limit in the first scan whose proportional term points away from it.
 - A PID's output is the clamped sum of its terms. The proportional term is kp × error, and the derivative is -kd × the measurement's slope. With no filter, that slope is the change per second, over a scan of any length above 0. With one, it's the mean of that and the last slope, weighted by `elapsed_ms` and `filter_ms`. It's rounded toward 0, and saturates.
 - A PID has no derivative until its measurement changes, and the setpoint never affects the derivative.
-- A new PID's output is its clamped `start`. A first scan of 0 ms adds just kp × error, and with no error, a first scan of any length adds nothing.
+- A new PID's output is its clamped `start`. A first scan of 0 ms adds just kp × error. With no error and a `start` that's within the limits, a first scan of any length adds nothing.
 - A rate limiter's update never moves by more than its limit times the elapsed time, never passes its input, and otherwise moves as far as it may.
 - After its input changes, a timer switches in exactly the first scan by which its delay has passed, and `remaining_ms` counts down to that. Both start off, and an on-delay waits even if its input is on from the first scan. `ms_between` gives the true time across a counter's wraparound, for readings less than 49.7 days apart.
 - `advance` leaves each block exactly as that many updates would, and returns the same output.
