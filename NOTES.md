@@ -11,7 +11,7 @@
 4. In one update, a rate limiter's output never moves by more than its limit times the elapsed time.
 5. A timer never switches early, and always switches once its delay has passed, however long the machine has run.
 6. Advancing a block over many scans leaves it just as updating it that many times would.
-7. Updating a block never allocates, frees or panics.
+7. Updating a block never allocates, frees or panics. Nothing else touches the heap either, except printing a `Fixed`.
 
 ## Other rules
 - Both timers start with their output off. With a delay of 0, they follow their input in the same scan.

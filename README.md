@@ -70,6 +70,7 @@ For every input:
 - `advance` leaves each block exactly as that many updates would, and returns the same output.
 - A PID's `advance` waits at most two single scans for its derivative to die away with no filter, and 64 × (`filter_ms` / `elapsed_ms` + 2) with one.
 - No `update` or `advance` allocates, frees, panics or runs forever.
+- Arithmetic never touches the heap, and nor does making, resetting or reading a block.
 
 The proofs stop at the blocks. They say nothing of whether a tuning suits your plant, or of how long a call takes. The compiler checks the heap rule on this package's own code, and doesn't check it again in your program, so put `claim never allocates` and `claim never frees` on your scan function, as the demo does.
 

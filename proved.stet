@@ -1,9 +1,11 @@
-// Rules that span several scans, each stated by a function that runs those scans. This file is only
-// here for its proofs, and the package's users can't import it.
+// Rules that span several calls, each stated by a function that makes those calls. This file is
+// only here for its proofs, and the package's users can't import it.
 
 must be proved
 
-import ./blocks { Fixed, OffDelay, OnDelay, Pid, PidSettings, ms_between }
+import ./blocks {
+  Fixed, Integrator, Limits, OffDelay, OnDelay, Pid, PidSettings, RateLimiter, ms_between,
+}
 import ./src/fixed { saturate }
 
 // A 32-bit counter gives the true time between two scans, however often it has wrapped around.
@@ -182,4 +184,25 @@ pub fn vary_setpoint(pid: Pid, setpoint: Fixed, scans: [(u32, Fixed, Fixed)]) ->
   }
 
   steady.derivative == varied.derivative
+}
+
+// A scan also does arithmetic, reads its blocks and may replace one, as it does to retune a PID.
+// None of that touches the heap either. Add any new `pub fn` here, unless it has these claims
+// itself.
+pub fn do_the_rest_of_a_scan(a: Fixed, b: Fixed, n: Int, delay_ms: u32, settings: PidSettings) {
+  claim never allocates
+  claim never frees
+
+  _ = (Fixed.zero(), Fixed.min_value(), Fixed.max_value(), Fixed(n), Fixed.ratio(n, b.raw))
+  _ = (a.plus(b), a.minus(b), a.times(b), a.divided_by(b), a.negated(), a.abs(), a.to_int(n))
+  _ = (Limits.of(a, b), Limits.widest(), settings.output_limits.clamp(a))
+  _ = Integrator(a, settings.output_limits, b).output()
+  _ = RateLimiter(a.abs(), b).output()
+  _ = OnDelay(delay_ms).output()
+
+  timer = OffDelay(delay_ms)
+  _ = (timer.delay_ms(), timer.remaining_ms(), timer.input(), timer.output())
+
+  pid = Pid(settings, a)
+  _ = (pid.ki(), pid.filter_ms(), pid.integral_limits(), pid.integral(), pid.output())
 }
