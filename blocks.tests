@@ -60,31 +60,50 @@ test "a start, a gain or a filter that's left out is 0" {
 // The next four would run out of time if `advance` took its scans singly, for any input.
 const most_scans = u32.max_value()
 
-test "timers advance over the most scans at once" (delay_ms: u32, first: Bool, input: Bool) {
+test "timers advance over the most scans at once" (
+  delay_ms: u32,
+  elapsed_ms: u32,
+  first: Bool,
+  input: Bool,
+) {
   var on = OnDelay(delay_ms), off = OffDelay(delay_ms)
   _ = on.update(0, first)
   _ = off.update(0, first)
   expect on.advance(most_scans, 2, input) == input and off.advance(most_scans, 2, input) == input
+
+  // Scans of 0 ms only end a delay of 0.
+  has_lasted = elapsed_ms > 0 or delay_ms == 0
+  other = not input
+  _ = on.update(0, other)
+  _ = off.update(0, other)
+  expect on.advance(most_scans, elapsed_ms, other) == (other and has_lasted)
+  expect off.advance(most_scans, elapsed_ms, other) == (other or not has_lasted)
 }
 
 test "an integrator advances over the most scans at once" (
   gain: Fixed,
   limits: Limits,
   start: Fixed,
+  elapsed_ms: u32,
   input: Fixed,
 ) {
   var often = Integrator(gain, limits, start), once = Integrator(gain, limits, start)
+  var many = copy often, long = copy often
   expect often.advance(most_scans, 1, input) == once.update(most_scans, input)
+  expect many.advance(most_scans, elapsed_ms, input) == long.advance(elapsed_ms, most_scans, input)
 }
 
 test "a rate limiter advances over the most scans at once" (
   limit: u32,
   start: Fixed,
+  elapsed_ms: u32,
   input: Fixed,
 ) {
   // This limit is a whole number of steps in each scan, so nothing is rounded.
   var often = RateLimiter(Fixed { raw: Int(limit) * 1000 }, start), once = copy often
+  var many = copy often, long = copy often
   expect often.advance(most_scans, 1, input) == once.update(most_scans, input)
+  expect many.advance(most_scans, elapsed_ms, input) == long.advance(elapsed_ms, most_scans, input)
 }
 
 test "a PID advances over the most scans at once" (
