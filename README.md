@@ -34,6 +34,7 @@ A `Fixed` is Q32.32: its `raw` field is a signed 64-bit count of *steps* of 2^-3
 - Make one with `Fixed(180)` or `Fixed.ratio(215, 10)`, and read it with `to_int()`, or `to_int(10)` for tenths.
 - `plus`, `minus`, `times`, `divided_by`, `negated` and `abs` saturate, and so do the conversions. Dividing by 0 gives the bound on the dividend's side, and 0 / 0 is 0.
 - These all round to the nearest step (or whole number), with ties going away from 0.
+- `ms_between(earlier, later)` is only for a **32-bit** counter that never goes back. If a narrower one wraps around, or a clock is set back, it returns about 49.7 days, which ends a running delay or ramp at once. For a 16-bit counter, keep the readings as `u16`s and write `later -% earlier`.
 
 ## Blocks
 Each block has `update(elapsed_ms, …)`, which runs a scan and returns the output, `advance(scans, elapsed_ms, …)`, which runs up to 2^32 - 1 identical ones, and `output()`.
@@ -66,7 +67,7 @@ For every input:
 - A PID has no derivative until its measurement changes, and the setpoint never affects the derivative.
 - A new PID's output is its clamped `start`. A first scan of 0 ms adds just kp × error. With no error and a `start` that's within the limits, a first scan of any length adds nothing.
 - A rate limiter's update never moves by more than its limit times the elapsed time, never passes its input, and otherwise moves as far as it may.
-- After its input changes, a timer switches in exactly the first scan by which its delay has passed, and `remaining_ms` counts down to that. Both start off, and an on-delay waits even if its input is on from the first scan. `ms_between` gives the true time across a counter's wraparound, for readings less than 49.7 days apart.
+- After its input changes, a timer switches in exactly the first scan by which its delay has passed, and `remaining_ms` counts down to that. Both start off, and an on-delay waits even if its input is on from the first scan. `ms_between` gives the true time across a 32-bit counter's wraparound, for readings less than 49.7 days apart.
 - `advance` leaves each block exactly as that many updates would, and returns the same output.
 - A PID's `advance` waits at most two single scans for its derivative to die away with no filter, and 64 × (`filter_ms` / `elapsed_ms` + 2) with one.
 - No `update` or `advance` allocates, frees, panics or runs forever.

@@ -11,6 +11,16 @@ test "a timer fires on time while the tick counter wraps around" {
   }
 }
 
+test "a 16-bit counter has to be subtracted in 16 bits, and then a timer fires on time" {
+  var timer = OnDelay(100), tick: u16 = 0xffd0
+  _ = timer.update(0, true)
+  for scan in 1..=20 {
+    now = tick +% 10
+    expect timer.update(now -% tick, true) == (scan >= 10)
+    tick = now
+  }
+}
+
 expect ms_between(7, 7) == 0
 expect ms_between(0xffff_ffff, 0) == 1
 expect ms_between(1, 0) == 0xffff_ffff
