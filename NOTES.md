@@ -4,6 +4,7 @@
 - **Which fixed-point format?** SPEC.md names none. This is Q32.32. A rate limiter may never exceed its limit in any one update, so it has to round each step down. In Q16.16, a kiln's ramp of 30 °C an hour would never move at a 1 ms scan. The price is 64-bit numbers, which are the only kind of processor that Stet builds for today.
 - **Which output is "pinned"?** Both readings hold. An integrator stops at its own clamp, and a PID's integral also stops where the PID's output reaches its limit.
 - **Do tick counters narrower than 32 bits have to work?** `ms_between` is only for 32 bits, but a `u16` can be passed to it. It then takes the 10 ms from 65,530 to 4 for 49.7 days, so a 60 s on-delay fires at once. README.md says what to write instead. The alternative is for every caller to state the counter's width.
+- **Does the derivative have to see very slow ramps?** Its filter drops a fraction of a step in each scan, which matters only when it's many thousands of scans long. README.md has the figures. The alternative is to keep the fraction, as the integrator does, which makes a PID's `advance` wait longer for the derivative to die away.
 
 ## Rules that must always hold
 1. A result that's too large stops at the largest or smallest number. It never wraps around and slams an actuator the other way.

@@ -32,6 +32,27 @@ test "the filter settles on a steady ramp's slope" {
   expect slope.per_second.to_int(1_000_000) == 100_000
 }
 
+test "on a steady ramp, the filter falls short by at most a step for each scan in its time constant" (
+  filter_ms: u8,
+  scan_ms: u8,
+  steps_per_ms: i32,
+) {
+  elapsed_ms = u32(scan_ms) + 1
+  scans_in_filter = Int(filter_ms) / elapsed_ms + 1
+  var slope = slope_from(Fixed.zero(), filter_ms)
+  for scan in 1..=45 * (scans_in_filter + 1) {
+    slope.update(elapsed_ms, Fixed { raw: scan * elapsed_ms * steps_per_ms })
+  }
+
+  expect (Int(steps_per_ms) * 1000 - slope.per_second.raw).abs() <= scans_in_filter
+}
+
+test "a filter of a minute, at the shortest scan, doesn't see a ramp of 1 a day" {
+  var slope = slope_from(Fixed.zero(), 60_000)
+  for scan in 1..=60_000 { slope.update(1, Fixed.ratio(scan, 86_400_000)) }
+  expect slope.per_second == Fixed.zero()
+}
+
 test "the steepest slopes saturate" {
   var slope = slope_from(Fixed.min_value(), 0)
   slope.update(1, Fixed.max_value())
