@@ -34,6 +34,7 @@ A `Fixed` is Q32.32: its `raw` field is a signed 64-bit count of *steps* of 2^-3
 - Make one with `Fixed(180)` or `Fixed.ratio(215, 10)`, and read it with `to_int()`, or `to_int(10)` for tenths.
 - `plus`, `minus`, `times`, `divided_by`, `negated` and `abs` saturate, and so do the conversions. Dividing by 0 gives the bound on the dividend's side, and 0 / 0 is 0.
 - These all round to the nearest step (or whole number), with ties going away from 0.
+- Choose units in which a block's inner values fit too: gain × input, and a PID's error, slope and terms. Each saturates separately and without a warning, and a PID's output can then go the wrong way. A slope saturates if the measurement moves by more than 2,147,483 in a millisecond.
 - `ms_between(earlier, later)` is only for a **32-bit** counter that never goes back. If a narrower one wraps around, or a clock is set back, it returns about 49.7 days, which ends a running delay or ramp at once. For a 16-bit counter, keep the readings as `u16`s and write `later -% earlier`.
 
 ## Blocks

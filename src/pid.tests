@@ -74,6 +74,14 @@ test "the largest error drives the output the right way" {
   expect pid.update(u32.max_value(), smallest, largest) == smallest
 }
 
+test "terms that both saturate cancel, though one is far larger than the other" {
+  million = Fixed(1_000_000)
+  var pid = Pid(PidSettings { kp: million, kd: million, output_limits: percent })
+  _ = pid.update(1000, Fixed(100_000), Fixed.zero())
+  expect pid.update(1000, Fixed(100_000), Fixed(3000)) == Fixed.zero()
+  expect pid.proportional == Fixed.max_value() and pid.derivative == Fixed.max_value().negated()
+}
+
 test "the derivative opposes a rising measurement, and ignores a new setpoint" {
   var pid = Pid(PidSettings { kp: Fixed.zero(), kd: Fixed(3), output_limits: Limits.widest() })
   expect pid.update(100, Fixed(50), Fixed(20)) == Fixed.zero()
