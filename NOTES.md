@@ -6,6 +6,7 @@
 - **Do tick counters narrower than 32 bits have to work?** `ms_between` is only for 32 bits, but a `u16` can be passed to it. It then takes the 10 ms from 65,530 to 4 for 49.7 days, so a 60 s on-delay fires at once. README.md says what to write instead. The alternative is for every caller to state the counter's width.
 - **Does the derivative have to see very slow ramps?** Its filter drops a fraction of a step in each scan, which matters only when it's many thousands of scans long. README.md has the figures. The alternative is to keep the fraction, as the integrator does, which makes a PID's `advance` wait longer for the derivative to die away.
 - **Should a value saturate partway through an update?** SPEC.md says that every result does, so a PID's error, slope and products do, and so does an integrator's rate. But then two huge terms can cancel. With kp and kd of a million, an error of 97,000 and a slope of 3,000, a 0 to 100 output is 0, where the exact sum would give 100. The alternative is wider arithmetic that saturates only at the output, and is slower.
+- **Should a takeover or a retune be bumpless?** SPEC.md doesn't ask for it. A PID's `start` sets only its integral, so a valve at 40 can jump to 70 in one scan, as README.md shows. The alternative is a method that takes the position and the error, and works out the integral.
 
 ## Rules that must always hold
 1. A result that's too large stops at the largest or smallest number. It never wraps around and slams an actuator the other way.

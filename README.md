@@ -48,11 +48,11 @@ Each block has `update(elapsed_ms, …)`, which runs a scan and returns the outp
 | `RateLimiter(limit, start)` | a Fixed | Follows the input, by at most `limit` a second. |
 | `Pid(settings, start)` | a setpoint and a measurement | kp × error + the integral of ki × error - kd × the measurement's slope, kept within `output_limits`. |
 
-- `start` is optional, and is 0 by default. For a PID it's the integral's first value.
+- `start` is optional, and is 0 by default. For a PID it's the integral's first value, and is clamped. So with limits of 20 to 100 the integral starts at 20, and with a ki of 0 it stays there. For no such offset, set `integral_limits` to include 0.
 - A timer's delay starts at the scan that first sees its input change.
 - A PID's integral is clamped to `integral_limits`, which are the output's unless you set them. Set `filter_ms` to smooth the derivative of a noisy sensor.
 - That filter rounds toward 0 in each scan, so it reads a steady slope as too gentle, by up to (`filter_ms` / `elapsed_ms` + 1) steps a second. With a 60 s filter and a 1 ms scan, it reads a ramp of 1 an hour 5% low, and doesn't see one of 1 a day.
-- A PID's `start` sets only its integral, so taking over from manual control with the actuator's position bumps the output unless the error is 0. The first scan adds kp × error, and that scan's ki × error × time. With kp 6, ki 0.1, a start of 40 and an error of 5, a first scan of 100 ms gives 70.05.
+- A PID's `start` sets only its integral, so taking over from manual control with the actuator's position bumps the output unless the error is 0. The first scan adds kp × error, and that scan's ki × error × time. With kp 6, ki 0.1, a start of 40 and an error of 5, a first scan of 100 ms gives 70.05. To avoid that, pass the position minus kp × error, which works if that's within the integral's clamp.
 - To retune a PID, make a new one with `start: pid.integral()`. That keeps the integral, within the new clamp, but it can bump the output too. In the first scan, the output jumps by the change in kp times the error, and the derivative starts again from 0. Until that scan, `output()` has only the integral.
 - A rate limiter rounds each scan's move down to a whole step, so that it never exceeds its limit. A ramp therefore lags by up to a step for each scan, and at a 1 ms scan, a limit under 2.3e-7 a second (0.02 a day) doesn't move at all.
 - Two mistakes in a configuration are checked at run time, and panic: `Limits` whose `low` is above its `high`, and a negative rate limit. If an operator enters them, use `Limits.of`, which returns none, and test the rate limit first.
@@ -81,6 +81,6 @@ The proofs stop at the blocks. They say nothing of whether a tuning suits your p
 - That the PID, with its filter, agrees with a floating-point controller over short runs, and that the loop settles a simulated oven.
 - How far the filter's rounding can take it from a steady slope.
 - That each block's `advance` is quick over billions of scans, and the tighter figure of 45 × (`filter_ms` / `elapsed_ms` + 1) single scans for a PID's.
-- How a retune bumps the output, and that a `start` or a setting that's left out is 0.
+- How a retune bumps the output, how to avoid a takeover's bump, and that a `start` or a setting that's left out is 0.
 - How a `Fixed` is printed.
 - That reversed `Limits` and a negative rate limit panic. Those two are checked at run time.

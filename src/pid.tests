@@ -23,6 +23,19 @@ test "taking over from manual control bumps the output, unless the error is 0" {
   expect ready.update(100, Fixed(180), Fixed(180)) == Fixed(40)
 }
 
+test "a start of the position minus kp times the error takes over without that jump" {
+  oven = PidSettings { kp: Fixed(6), ki: Fixed.ratio(1, 10), output_limits: percent }
+  var pid = Pid(oven, start: Fixed(40 - 6 * 5))
+  expect pid.update(100, Fixed(180), Fixed(175)).to_int(1_000_000) == 40_050_000
+}
+
+test "limits that leave out 0 offset the output, unless the integral has a clamp of its own" {
+  pump = PidSettings { kp: Fixed(2), output_limits: Limits { low: Fixed(20), high: Fixed(100) } }
+  var offset = Pid(pump), plain = Pid(PidSettings { ..pump, integral_limits: percent })
+  expect offset.update(100, Fixed(15), Fixed.zero()) == Fixed(50)
+  expect plain.update(100, Fixed(15), Fixed.zero()) == Fixed(30)
+}
+
 test "retuning keeps the integral, but the output jumps with kp and loses its derivative" {
   settings = PidSettings { ..heater, kd: Fixed(3), filter_ms: 1000 }
   var pid = Pid(settings, start: Fixed(40))
