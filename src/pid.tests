@@ -123,6 +123,19 @@ test "the integral is held when it's the derivative that pins the output" {
   expect pid.update(1000, Fixed(30), Fixed(20)) == Fixed(100) and pid.integral() == Fixed.zero()
 }
 
+test "a flickering sensor lets the integral grow until every scan is pinned, unless it's filtered" {
+  oven = PidSettings { kp: Fixed(6), ki: Fixed.ratio(1, 10), kd: Fixed(10), output_limits: percent }
+  var bare = Pid(oven), filtered = Pid(PidSettings { ..oven, filter_ms: 2000 })
+  for scan in 0..1000 {
+    temperature = Fixed.ratio(320 + scan % 2, 2)
+    _ = bare.update(100, Fixed(180), temperature)
+    _ = filtered.update(100, Fixed(180), temperature)
+  }
+
+  // In a scan that rises, the proportional term is 117 and the derivative is -50.
+  expect bare.integral() == Fixed(100 - 117 + 50) and filtered.integral() == Fixed.zero()
+}
+
 // A textbook controller in floating point, with the limits 0 and 100.
 type FloatPid { kp: F64, ki: F64, kd: F64, filter: F64, integral: F64 = 0.0, slope: F64 = 0.0 }
 
