@@ -21,6 +21,20 @@ test "a 16-bit counter has to be subtracted in 16 bits, and then a timer fires o
   }
 }
 
+test "a 60 s on-delay and a ramp keep time while a 16-bit counter wraps around" {
+  var timer = OnDelay(60_000), ramp = RateLimiter(Fixed(1)), tick: u16 = 60_000
+  expect not timer.update(0, true)
+  for scan in 1..=6000 {
+    now = tick +% 10
+    elapsed_ms = ms_between(tick, now)
+    expect timer.update(elapsed_ms, true) == (scan == 6000)
+    expect ramp.update(elapsed_ms, Fixed(100)).to_int(100) == scan  // 5.54 after scan 554.
+    tick = now
+  }
+}
+
+expect ms_between(65_530, 4) == 10
+expect ms_between(16_777_210, 4) == 10
 expect ms_between(7, 7) == 0
 expect ms_between(0xffff_ffff, 0) == 1
 expect ms_between(1, 0) == 0xffff_ffff
