@@ -22,13 +22,18 @@ pub type Pid = pid.Pid
 pub type PidSettings = pid.PidSettings
 pub type RateLimiter = rate_limiter.RateLimiter
 
-// Returns the time between two readings of a free-running 32-bit millisecond counter, even if it
-// wrapped around between them. The readings have to be less than 2^32 ms (49.7 days) apart.
+// How many bits a tick counter has. It's distinct, so that a reading can't be passed in its place.
+pub type CounterWidth = distinct Int where 1 <= it <= 32
+
+// Returns how far a free-running millisecond counter has gone forward between two readings, even if
+// it wrapped around. Only the low `width` bits of each reading count.
 //
-// A narrower counter's readings are widened without a warning, and then its wraparound looks like
-// 49.7 days. For a 16-bit counter, keep the readings as u16s and write `later -% earlier` instead.
-pub fn ms_between(earlier: u32, later: u32) -> u32 {
-  claim (earlier + result) % (1 << 32) == later
+// That's the true time if the readings are less than 2^width ms apart. They can't show that the
+// counter went all the way round, or that it was set back.
+pub fn ms_between(earlier: u32, later: u32, width: CounterWidth) -> u32 {
+  spec period_ms = 1 << Int(width)
+
+  claim result < period_ms and (earlier + result) % period_ms == later % period_ms
   claim never allocates
   claim never frees
 

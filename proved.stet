@@ -4,14 +4,60 @@
 must be proved
 
 import ./blocks {
-  Fixed, Integrator, Limits, OffDelay, OnDelay, Pid, PidSettings, RateLimiter, ms_between,
+  CounterWidth, Fixed, Integrator, Limits, OffDelay, OnDelay, Pid, PidSettings, RateLimiter,
+  ms_between,
 }
 import ./src/fixed { saturate }
 
-// A 32-bit counter gives the true time between two scans, however often it has wrapped around.
-pub proof fn wraparound_is_harmless(earlier: Int, later: Int) {
-  require 0 <= earlier <= later < earlier + (1 << 32)
-  claim ms_between(u32(earlier % (1 << 32)), u32(later % (1 << 32))) == later - earlier
+// The true time of a scan, and what it read from the tick counter.
+pub data Scan { true_ms: Int, reading: u32 }
+
+// Both readings have their scan's true time in their low bits, and anything at all above those. The
+// counter didn't go all the way round in between.
+spec fn is_next_scan(earlier: Scan, later: Scan, width: CounterWidth) -> Bool {
+  period_ms = 1 << Int(width)
+  0 <= earlier.true_ms <= later.true_ms < earlier.true_ms + period_ms
+    and earlier.reading % period_ms == earlier.true_ms % period_ms
+    and later.reading % period_ms == later.true_ms % period_ms
+}
+
+// A counter of any width gives the true time between two scans, however often it has wrapped
+// around.
+pub proof fn wraparound_is_harmless(earlier: Scan, later: Scan, width: CounterWidth) {
+  require is_next_scan(earlier, later, width)
+  claim ms_between(earlier.reading, later.reading, width) == later.true_ms - earlier.true_ms
+}
+
+// On a counter of any width, both timers have switched exactly when their delays have truly passed,
+// however many times round the counter that is. Their inputs change in the first of the scans.
+pub fn wait_by_counter(
+  edit on: OnDelay,
+  edit off: OffDelay,
+  edge_ms: u32,
+  scans: [Scan],
+  width: CounterWidth,
+) {
+  spec waited_ms = scans[scans.size - 1].true_ms - scans[0].true_ms
+
+  require not on.input and off.input() and scans.size > 0
+  proved require every at in 1..scans.size { is_next_scan(scans[at - 1], scans[at], width) }
+  claim on.output() == (waited_ms >= old on.delay_ms)
+  claim off.output() == (waited_ms < (old off).delay_ms())
+
+  _ = on.update(edge_ms, true)
+  _ = off.update(edge_ms, false)
+  for at in 1..scans.size {
+    invariant on.input
+      and on.remaining_ms == max(scans[0].true_ms + old on.delay_ms - scans[at - 1].true_ms, 0)
+    invariant not off.input()
+      and off.remaining_ms()
+        == max(scans[0].true_ms + (old off).delay_ms() - scans[at - 1].true_ms, 0)
+
+    proof wraparound_is_harmless(scans[at - 1], scans[at], width)
+    elapsed_ms = ms_between(scans[at - 1].reading, scans[at].reading, width)
+    _ = on.update(elapsed_ms, true)
+    _ = off.update(elapsed_ms, false)
+  }
 }
 
 // Whatever came before, an on-delay is on exactly when its input has lasted for the delay.
@@ -199,6 +245,7 @@ pub fn do_the_rest_of_a_scan(a: Fixed, b: Fixed, n: Int, delay_ms: u32, settings
   _ = Integrator(a, settings.output_limits, b).output()
   _ = RateLimiter(a.abs(), b).output()
   _ = OnDelay(delay_ms).output()
+  _ = CounterWidth.of(n)
 
   timer = OffDelay(delay_ms)
   _ = (timer.delay_ms(), timer.remaining_ms(), timer.input(), timer.output())
