@@ -3,7 +3,6 @@
 ## Open questions about the spec
 - **Which fixed-point format?** SPEC.md names none. This is Q32.32. A rate limiter may never exceed its limit in any one update, so it has to round each step down. In Q16.16, a kiln's ramp of 30 °C an hour would never move at a 1 ms scan. The price is 64-bit numbers, which are the only kind of processor that Stet builds for today.
 - **Which output is "pinned"?** Both readings hold. An integrator stops at its own clamp, and a PID's integral also stops where the PID's output reaches its limit. That's judged scan by scan, with the derivative included. So if an unfiltered, flickering sensor pulls the output off its limit in some scans, the integral grows in those, until they're pinned too.
-- **Do tick counters narrower than 32 bits have to work?** `ms_between` is only for 32 bits, but a `u16` can be passed to it. It then takes the 10 ms from 65,530 to 4 for 49.7 days, so a 60 s on-delay fires at once. README.md says what to write instead. The alternative is for every caller to state the counter's width.
 - **Does the derivative have to see very slow ramps?** Its filter drops a fraction of a step in each scan, which matters only when it's many thousands of scans long. README.md has the figures. The alternative is to keep the fraction, as the integrator does, which makes a PID's `advance` wait longer for the derivative to die away.
 - **Should a value saturate partway through an update?** SPEC.md says that every result does, so a PID's error, slope and products do, and so does an integrator's rate. But then two huge terms can cancel. With kp and kd of a million, an error of 97,000 and a slope of 3,000, a 0 to 100 output is 0, where the exact sum would give 100. The alternative is wider arithmetic that saturates only at the output, and is slower.
 - **Should a takeover or a retune be bumpless?** SPEC.md doesn't ask for it. A PID's `start` sets only its integral, so a valve at 40 can jump to 70 in one scan, as README.md shows. The alternative is a method that takes the position and the error, and works out the integral.
@@ -13,9 +12,11 @@
 2. An integrator never leaves its clamp.
 3. Nothing winds up: while an output is pinned, its integrator stores no more in that direction.
 4. In one update, a rate limiter's output never moves by more than its limit times the elapsed time.
-5. A timer never switches early, and always switches once its delay has passed, however long the machine has run.
+5. A timer never switches early, and always switches once its delay has passed, however long the machine has run, and even if that delay is many times round the tick counter.
 6. Advancing a block over many scans leaves it just as updating it that many times would.
 7. Updating a block never allocates, frees or panics. Nothing else touches the heap either, except printing a `Fixed`.
+8. On a tick counter of any stated width, the time between two scans is the true time, however often the counter has wrapped around, so long as they're less than 2^width ms apart.
+9. Working out that time never allocates or frees. With a width from 1 to 32, it never panics.
 
 ## Other rules
 - Both timers start with their output off. With a delay of 0, they follow their input in the same scan.

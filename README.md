@@ -13,7 +13,7 @@ fn main() {
   var alarm = OnDelay(60_000)
 
   // One scan. A real program reads the ticks and the temperature from its hardware.
-  elapsed_ms = ms_between(0xffff_ff00, 244)  // 500, though the counter wrapped around.
+  elapsed_ms = ms_between(65_280, 244, width: 16)  // 500, though the counter wrapped around.
   temperature = Fixed.ratio(185, 10)  // The sensor counts tenths of a degree.
   setpoint = ramp.update(elapsed_ms, Fixed(180))
   power = heater.update(elapsed_ms, setpoint, temperature)
@@ -35,7 +35,19 @@ A `Fixed` is Q32.32: its `raw` field is a signed 64-bit count of *steps* of 2^-3
 - `plus`, `minus`, `times`, `divided_by`, `negated` and `abs` saturate, and so do the conversions. Dividing by 0 gives the bound on the dividend's side, and 0 / 0 is 0.
 - These all round to the nearest step (or whole number), with ties going away from 0.
 - Choose units in which a block's inner values fit too: gain × input, and a PID's error, slope and terms. Each saturates separately and without a warning, and a PID's output can then go the wrong way. A slope saturates if the measurement moves by more than 2,147,483 in a millisecond.
-- `ms_between(earlier, later)` is only for a **32-bit** counter that never goes back. If a narrower one wraps around, or a clock is set back, it returns about 49.7 days, which ends a running delay or ramp at once. For a 16-bit counter, keep the readings as `u16`s and write `later -% earlier`.
+
+## Tick counters
+`ms_between(earlier, later, width)` returns how far a millisecond counter of `width` bits has gone forward, from 0 to 2^width - 1. Pass that to any block as it is. Only the low `width` bits of a reading count, so its register may keep flags above them.
+
+The width is a `CounterWidth`, from 1 to 32, and has no default. Any other literal doesn't compile. For a number that's only known at run time, `CounterWidth(bits)` panics if it's out of range, and `CounterWidth.of(bits)` returns none.
+
+Two readings can't show that a counter was set back, or that it went all the way round between them, and `ms_between` doesn't guess. Each whole round is lost, so timers run late. Setting a counter back by 1 ms looks like the longest gap below, which can end a running delay or ramp at once. So never set it back, and scan at least this often. A timer's delay can be longer.
+
+| Width | Longest gap between scans |
+|-|-|
+| 16 bits | 65,535 ms (65.5 seconds) |
+| 24 bits | 16,777,215 ms (4.66 hours) |
+| 32 bits | 4,294,967,295 ms (49.7 days) |
 
 ## Blocks
 Each block has `update(elapsed_ms, …)`, which runs a scan and returns the output, `advance(scans, elapsed_ms, …)`, which runs up to 2^32 - 1 identical ones, and `output()`.
@@ -55,7 +67,7 @@ Each block has `update(elapsed_ms, …)`, which runs a scan and returns the outp
 - A PID's `start` sets only its integral, so taking over from manual control with the actuator's position bumps the output unless the error is 0. The first scan adds kp × error, and that scan's ki × error × time. With kp 6, ki 0.1, a start of 40 and an error of 5, a first scan of 100 ms gives 70.05. To avoid that, pass the position minus kp × error, which works if that's within the integral's clamp.
 - To retune a PID, make a new one with `start: pid.integral()`. That keeps the integral, within the new clamp, but it can bump the output too. In the first scan, the output jumps by the change in kp times the error, and the derivative starts again from 0. Until that scan, `output()` has only the integral.
 - A rate limiter rounds each scan's move down to a whole step, so that it never exceeds its limit. A ramp therefore lags by up to a step for each scan, and at a 1 ms scan, a limit under 2.3e-7 a second (0.02 a day) doesn't move at all.
-- Two mistakes in a configuration are checked at run time, and panic: `Limits` whose `low` is above its `high`, and a negative rate limit. If an operator enters them, use `Limits.of`, which returns none, and test the rate limit first.
+- Two mistakes in a block's configuration are checked at run time, and panic: `Limits` whose `low` is above its `high`, and a negative rate limit. If an operator enters them, use `Limits.of`, which returns none, and test the rate limit first.
 
 On one x86-64 machine, bench/main.stet took about 8 ns for a timer's or a rate limiter's update, 25 ns for an integrator's and 50 ns for a PID's. `advance` takes constant time, except that a PID runs scans one by one until its derivative has died away. That's up to two scans with no filter, and about 45 × (`filter_ms` / `elapsed_ms` + 1) with one.
 
@@ -69,13 +81,16 @@ For every input:
 - A PID has no derivative until its measurement changes, and the setpoint never affects the derivative.
 - A new PID's output is its clamped `start`. A first scan of 0 ms adds just kp × error. With no error and a `start` that's within the limits, a first scan of any length adds nothing.
 - A rate limiter's update never moves by more than its limit times the elapsed time, never passes its input, and otherwise moves as far as it may.
-- After its input changes, a timer switches in exactly the first scan by which its delay has passed, and `remaining_ms` counts down to that. Both start off, and an on-delay waits even if its input is on from the first scan. `ms_between` gives the true time across a 32-bit counter's wraparound, for readings less than 49.7 days apart.
+- After its input changes, a timer switches in exactly the first scan by which its delay has passed, and `remaining_ms` counts down to that. Both start off, and an on-delay waits even if its input is on from the first scan.
+- `ms_between` gives how far a counter of the stated width has gone forward, whatever the bits above that width hold. That's the true time between two scans that are less than 2^width ms apart, however often the counter has wrapped around.
+- Over such scans, both timers switch in exactly the first one by which their delay has truly passed, even if that's many times round the counter.
+- `ms_between` never allocates, frees or panics, given a width from 1 to 32.
 - `advance` leaves each block exactly as that many updates would, and returns the same output.
 - A PID's `advance` waits at most two single scans for its derivative to die away with no filter, and 64 × (`filter_ms` / `elapsed_ms` + 2) with one.
 - No `update` or `advance` allocates, frees, panics or runs forever.
 - Arithmetic never touches the heap, and nor does making, resetting or reading a block.
 
-The proofs stop at the blocks. They say nothing of whether a tuning suits your plant, or of how long a call takes. The compiler checks the heap rule on this package's own code, and doesn't check it again in your program, so put `claim never allocates` and `claim never frees` on your scan function, as the demo does.
+The proofs stop at the blocks. They say nothing of whether a tuning suits your plant, of whether the width that you state is your counter's, or of how long a call takes. The compiler checks the heap rule on this package's own code, and doesn't check it again in your program, so put `claim never allocates` and `claim never frees` on your scan function, as the demo does.
 
 ## What's only tested
 - That the PID, with its filter, agrees with a floating-point controller over short runs, and that the loop settles a simulated oven.
@@ -83,4 +98,5 @@ The proofs stop at the blocks. They say nothing of whether a tuning suits your p
 - That each block's `advance` is quick over billions of scans, and the tighter figure of 45 × (`filter_ms` / `elapsed_ms` + 1) single scans for a PID's.
 - How a retune bumps the output, how to avoid a takeover's bump, and that a `start` or a setting that's left out is 0.
 - How a `Fixed` is printed.
-- That reversed `Limits` and a negative rate limit panic. Those two are checked at run time.
+- That reversed `Limits`, a negative rate limit and a `CounterWidth(bits)` outside 1 to 32 panic. Those are checked at run time.
+- That a call of `ms_between` doesn't compile with no width, or with a literal one outside 1 to 32.

@@ -37,5 +37,5 @@ pub fn ms_between(earlier: u32, later: u32, width: CounterWidth) -> u32 {
   claim never allocates
   claim never frees
 
-  later -% earlier
+  (later -% earlier) & (u32.max_value() >> (32 - Int(width)))
 }

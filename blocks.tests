@@ -1,7 +1,7 @@
 import sim
 import tasks
 
-test "a timer fires on time while the tick counter wraps around" {
+test "a timer fires on time while a 32-bit counter wraps around" {
   var timer = OnDelay(100), tick: u32 = 0xffff_ffd0
   _ = timer.update(0, true)
   for scan in 1..=20 {
@@ -11,12 +11,12 @@ test "a timer fires on time while the tick counter wraps around" {
   }
 }
 
-test "a 16-bit counter has to be subtracted in 16 bits, and then a timer fires on time" {
+test "a timer fires on time while a 16-bit counter wraps around" {
   var timer = OnDelay(100), tick: u16 = 0xffd0
   _ = timer.update(0, true)
   for scan in 1..=20 {
     now = tick +% 10
-    expect timer.update(now -% tick, true) == (scan >= 10)
+    expect timer.update(ms_between(tick, now, 16), true) == (scan >= 10)
     tick = now
   }
 }
@@ -106,7 +106,7 @@ test "README.md's example gives the values that it shows" {
   var heater = Pid(PidSettings { kp: Fixed(4), ki: Fixed.ratio(1, 10), output_limits: percent })
   var alarm = OnDelay(60_000)
 
-  elapsed_ms = ms_between(0xffff_ff00, 244, width: 32)
+  elapsed_ms = ms_between(65_280, 244, width: 16)
   temperature = Fixed.ratio(185, 10)
   setpoint = ramp.update(elapsed_ms, Fixed(180))
   power = heater.update(elapsed_ms, setpoint, temperature)
