@@ -1,11 +1,7 @@
 # Notes
 
 ## Open questions about the spec
-- **Which fixed-point format?** SPEC.md names none. This is Q32.32. A rate limiter may never exceed its limit in any one update, so it has to round each step down. In Q16.16, a kiln's ramp of 30 °C an hour would never move at a 1 ms scan. The price is 64-bit numbers, which are the only kind of processor that Stet builds for today.
-- **Which output is "pinned"?** Both readings hold. An integrator stops at its own clamp, and a PID's integral also stops where the PID's output reaches its limit. That's judged scan by scan, with the derivative included. So if an unfiltered, flickering sensor pulls the output off its limit in some scans, the integral grows in those, until they're pinned too.
-- **Does the derivative have to see very slow ramps?** Its filter drops a fraction of a step in each scan, which matters only when it's many thousands of scans long. README.md has the figures. The alternative is to keep the fraction, as the integrator does, which makes a PID's `advance` wait longer for the derivative to die away.
-- **Should a value saturate partway through an update?** SPEC.md says that every result does, so a PID's error, slope and products do, and so does an integrator's rate. But then two huge terms can cancel. With kp and kd of a million, an error of 97,000 and a slope of 3,000, a 0 to 100 output is 0, where the exact sum would give 100. The alternative is wider arithmetic that saturates only at the output, and is slower.
-- **Should a takeover or a retune be bumpless?** SPEC.md doesn't ask for it. A PID's `start` sets only its integral, so a valve at 40 can jump to 70 in one scan, as README.md shows. The alternative is a method that takes the position and the error, and works out the integral.
+None.
 
 ## Rules that must always hold
 1. A result that's too large stops at the largest or smallest number. It never wraps around and slams an actuator the other way.
@@ -23,9 +19,10 @@
 - A new on-delay's `remaining_ms` is its whole delay, and a new off-delay's is 0.
 - A `start` or a `reset` that's outside an integrator's clamp is moved to the nearer end. A `reset` also drops any stored fraction of a step.
 - An integrator's output is rounded toward 0, but the fraction is kept, so it doesn't matter how time is cut into scans. The output can therefore show a limit while the value still has part of a step to go.
+- An integrator stops at its own clamp, and a PID's integral also stops where the PID's output reaches its limit. Both count as "pinned". That's judged scan by scan, with the derivative included. So if an unfiltered, flickering sensor pulls the output off its limit in some scans, the integral grows in those, until they're pinned too.
 - A pinned output holds a PID's integral where it is, and doesn't drain it. The integral can still move the other way.
 - A PID's first scan has no derivative, and a new setpoint never causes one.
 - A scan of 0 ms updates a PID's proportional term, but leaves a change in the measurement for the next scan's derivative.
-- A PID's error, its slope and each product saturate separately. The three terms are then added exactly, and clamped once.
+- A PID's error, its slope and each product saturate separately. The three terms are then added exactly, and clamped once, so two saturated terms can cancel.
 - Advancing by 0 scans changes nothing, and returns the current output.
 - A `Fixed` prints to nine decimal places, without trailing zeros. One that rounds to 0 has no minus sign.
