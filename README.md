@@ -41,7 +41,7 @@ A `Fixed` is Q32.32: its `raw` field is a signed 64-bit count of *steps* of 2^-3
 
 The width is a `CounterWidth`, from 1 to 32, and has no default. Any other literal doesn't compile. For a number that's only known at run time, `CounterWidth(bits)` panics if it's out of range, and `CounterWidth.of(bits)` returns none.
 
-Two readings can't show that a counter was set back, or that it went all the way round between them, and `ms_between` doesn't guess. Each whole round is lost, so timers run late. Setting a counter back by 1 ms looks like the longest gap below, which can end a running delay or ramp at once. So never set it back, and scan at least this often. A timer's delay can be longer.
+Two readings can't show that a counter was set back, or that it went all the way round between them, and `ms_between` doesn't guess. Each whole round is lost, so timers run late. A reading that's 1 less than the last looks like the longest gap below, which can end a running delay or ramp at once. So never set a counter back, and scan at least this often. A timer's delay can be longer.
 
 | Width | Longest gap between scans |
 |-|-|
