@@ -127,6 +127,11 @@ test "a start, a gain or a filter that's left out is 0" {
   expect pid.integral() == zero and pid.ki() == zero and pid.kd == zero and pid.filter_ms() == 0
 }
 
+test "the balance time is 10 s unless it's set, and there's no balance at first" {
+  pid = Pid(PidSettings { kp: Fixed(1), output_limits: Limits.widest() })
+  expect pid.balance_ms == 10_000 and pid.balance() == Fixed.zero()
+}
+
 // The next four would run out of time if `advance` took its scans singly, for any input.
 const most_scans = u32.max_value()
 

@@ -107,7 +107,8 @@ pub fn power_up_and_wait(delay_ms: u32, edge_ms: u32, scans_ms: [u32]) -> Bool {
   output
 }
 
-// Once a PI controller's output is pinned, more of the same error adds nothing to its integral.
+// Once a PI controller's output is pinned with no balance left, more of the same error adds nothing
+// to its integral.
 pub fn pin_and_wait(
   edit pid: Pid,
   scans: u32,
@@ -120,8 +121,11 @@ pub fn pin_and_wait(
   claim result
 
   output = pid.update(elapsed_ms, setpoint, measurement)
+  if pid.balance().raw != 0 { return true }
+
   integral = pid.integral()
   for _ in 0..scans {
+    invariant pid.balance().raw == 0
     invariant output < pid.output_limits.high or pid.integral() <= integral
     invariant output > pid.output_limits.low or pid.integral() >= integral
 
@@ -133,20 +137,20 @@ pub fn pin_and_wait(
 }
 
 // Whatever came before, a PI heater comes off full power in the first scan that's too hot, and off
-// its lowest power in the first that's too cold.
+// its lowest power in the first that's too cold, so long as that scan leaves no balance.
 pub fn reverse_error(edit pid: Pid, elapsed_ms: u32, setpoint: Fixed, measurement: Fixed) -> Fixed {
   spec limits = old pid.output_limits
   spec push = (old pid.kp).times(setpoint.minus(measurement)).raw
 
   require pid.kd.raw == 0 and pid.integral_limits() == pid.output_limits
   require pid.output_limits.low < pid.output_limits.high
-  claim if push < 0 { result.raw < limits.high.raw }
-  claim if push > 0 { result.raw > limits.low.raw }
+  claim if push < 0 and pid.balance().raw == 0 { result.raw < limits.high.raw }
+  claim if push > 0 and pid.balance().raw == 0 { result.raw > limits.low.raw }
 
   pid.update(elapsed_ms, setpoint, measurement)
 }
 
-// A PID that takes over from manual control jumps by kp × error, before any time has passed.
+// A PID that's only given a `start` jumps from it by kp × error, before any time has passed.
 pub fn take_over(
   settings: PidSettings,
   position: Fixed,
@@ -252,4 +256,5 @@ pub fn do_the_rest_of_a_scan(a: Fixed, b: Fixed, n: Int, delay_ms: u32, settings
 
   pid = Pid(settings, a)
   _ = (pid.ki(), pid.filter_ms(), pid.integral_limits(), pid.integral(), pid.output())
+  _ = pid.balance()
 }

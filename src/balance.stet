@@ -59,3 +59,8 @@ pub spec fn Balance.is_after_scan(self, before: Balance, elapsed_ms: u32) -> Boo
     and (@steps == 0
       or (@start == before.start and @fade_ms == before.fade_ms and @left_ms == left_ms))
 }
+
+// How many identical scans it takes, at most, before more of them change nothing.
+pub spec fn Balance.scans_left(self, elapsed_ms: u32) -> Int {
+  if elapsed_ms == 0 { 0 } else { (@left_ms + elapsed_ms - 1) / elapsed_ms }
+}

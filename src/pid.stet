@@ -2,7 +2,8 @@
 
 part pid_proofs
 
-import ./fixed { Fixed, saturate }
+import ./balance { Balance }
+import ./fixed { Fixed, saturate, saturated }
 import ./integrator { Integrator }
 import ./limits { Limits }
 import ./slope { Slope, most_scans_to_settle, one_scan_closer }
@@ -22,6 +23,8 @@ pub data PidSettings {
   output_limits: Limits,
   // The integral's clamp. If this is none, it's the same as the output's.
   integral_limits: Limits? = none,
+  // How long a balance takes to fade away. A time of 0 acts as 1 ms.
+  balance_ms: u32 = 10_000,
 }
 
 // The output is the sum of the terms, clamped to the output's limits.
@@ -29,28 +32,30 @@ pub type Pid {
   pub readonly kp: Fixed,
   pub readonly kd: Fixed,
   pub readonly output_limits: Limits,
+  pub readonly balance_ms: u32,
   // The latest scan's terms.
   pub readonly proportional: Fixed = Fixed.zero(),
   pub readonly derivative: Fixed = Fixed.zero(),
   integrator: Integrator,
   slope: Slope,
+  fader: Balance = Balance.zero(),
 }
 
 Pid is Equal
 
 // `start` is the integral's first value, and is clamped to the integral's limits. The first scan
-// adds kp × error to it, and that scan's ki × error × time. So if you pass the actuator's position
-// to take over from manual control, the output jumps by that much, as far as its limits allow.
-// There's no bump if the error is 0.
+// adds kp × error to it, and that scan's ki × error × time. To take over from an actuator's
+// position without that bump, use `update_manual`.
 pub fn Pid.new(settings: PidSettings, start: Fixed = Fixed.zero()) -> Pid {
   claim result.kp == settings.kp and result.ki() == settings.ki and result.kd == settings.kd
   claim result.filter_ms() == settings.filter_ms and result.output_limits == settings.output_limits
   claim result.integral_limits() == (settings.integral_limits else settings.output_limits)
+  claim result.balance_ms == settings.balance_ms
   claim result.integral() == result.integral_limits().clamp(start)
   claim result.integrator == Integrator(settings.ki, result.integral_limits(), start)
 
   // Before its first scan, it asks for nothing but its start.
-  claim result.proportional.raw == 0 and result.derivative.raw == 0
+  claim result.proportional.raw == 0 and result.derivative.raw == 0 and result.balance().raw == 0
   claim result.output() == settings.output_limits.clamp(result.integral())
 
   integral_limits = settings.integral_limits else settings.output_limits
@@ -58,6 +63,7 @@ pub fn Pid.new(settings: PidSettings, start: Fixed = Fixed.zero()) -> Pid {
     kp: settings.kp,
     kd: settings.kd,
     output_limits: settings.output_limits,
+    balance_ms: settings.balance_ms,
     integrator: Integrator(settings.ki, integral_limits, start),
     slope: Slope(settings.filter_ms),
   }
@@ -74,13 +80,21 @@ pub fn Pid.integral(self) -> Fixed {
   @integrator.output()
 }
 
+// Returns the fourth term: what the integral's clamp couldn't take when the output was last set,
+// less what has faded since. It saturates here, but the output is made from its exact value.
+pub fn Pid.balance(self) -> Fixed {
+  claim result.raw == saturated(@fader.steps)
+
+  saturate(@fader.steps)
+}
+
 pub fn Pid.output(self) -> Fixed {
   claim result.raw == max(@output_limits.low.raw, min(@demand(), @output_limits.high.raw))
 
   @output_limits.clamp(saturate(@direct_terms() + @integral().raw))
 }
 
-// Runs one scan, and returns the output.
+// Runs one automatic scan, and returns the output.
 pub fn Pid.update(edit self, elapsed_ms: u32, setpoint: Fixed, measurement: Fixed) -> Fixed {
   spec error = setpoint.minus(measurement)
   spec before = (old self).integral().raw
@@ -89,6 +103,7 @@ pub fn Pid.update(edit self, elapsed_ms: u32, setpoint: Fixed, measurement: Fixe
   claim result == @output() and @output_limits.low.raw <= result.raw <= @output_limits.high.raw
   claim @proportional == @kp.times(error) and @derivative == @kd.times(@slope.per_second).negated()
   claim @slope.is_after_scan(old @slope, elapsed_ms, measurement)
+  claim @fader.is_after_scan(old @fader, elapsed_ms)
 
   // The integral never asks for more than the output can give, so it stops once that's pinned.
   claim if @integral().raw > before { @demand() <= @output_limits.high.raw }
@@ -96,11 +111,11 @@ pub fn Pid.update(edit self, elapsed_ms: u32, setpoint: Fixed, measurement: Fixe
 
   // Nor does it store a fraction of a step past that.
   claim if @integrator.total > old @integrator.total {
-    @integrator.total <= (@output_limits.high.raw - @proportional.raw - @derivative.raw) * 1000
+    @integrator.total <= (@output_limits.high.raw - @other_terms()) * 1000
   }
 
   claim if @integrator.total < old @integrator.total {
-    @integrator.total >= (@output_limits.low.raw - @proportional.raw - @derivative.raw) * 1000
+    @integrator.total >= (@output_limits.low.raw - @other_terms()) * 1000
   }
 
   // It moves by ki × error × time, and only stops short at its own clamp or a pinned output.
@@ -119,13 +134,50 @@ pub fn Pid.update(edit self, elapsed_ms: u32, setpoint: Fixed, measurement: Fixe
   claim never frees
 
   @slope.update(elapsed_ms, measurement)
+  @fader.fade(elapsed_ms)
   @control(elapsed_ms, setpoint.minus(measurement))
   @output()
 }
 
-// Runs many identical scans, and returns the output. Until the derivative has died away, it has to
-// take them one at a time. That's up to two scans with no filter, and with one, up to about
-// 45 × (filter_ms / elapsed_ms + 1). The rest take constant time.
+// Runs one manual scan, and returns the output, which is the position, clamped to the output's
+// limits. The next automatic scan carries on from there without a bump.
+pub fn Pid.update_manual(
+  edit self,
+  elapsed_ms: u32,
+  setpoint: Fixed,
+  measurement: Fixed,
+  position: Fixed,
+) -> Fixed {
+  spec error = setpoint.minus(measurement)
+
+  claim result == @output() and result == @output_limits.clamp(position)
+  claim @proportional == @kp.times(error) and @derivative == @kd.times(@slope.per_second).negated()
+  claim @slope.is_after_scan(old @slope, elapsed_ms, measurement)
+
+  // The integral takes all that it can, and the balance has the rest. Nothing from before is kept.
+  claim @integrator.total
+    == @clamp_integral(result.raw - @proportional.raw - @derivative.raw) * 1000
+  claim @fader == Balance(@fader.steps, @balance_ms)
+
+  // The terms add up to exactly the output, so nothing is stored behind a pinned one.
+  claim @demand() == result.raw
+  claim @has_settings_of(old self)
+  claim never allocates
+  claim never frees
+
+  @slope.update(elapsed_ms, measurement)
+  @work_out_terms(setpoint.minus(measurement))
+
+  output = @output_limits.clamp(position)
+  @integrator.reset(saturate(i128(output.raw) - @proportional.raw - @derivative.raw))
+  @start_balance(output)
+  output
+}
+
+// Runs many identical automatic scans, and returns the output. Until the derivative has died away,
+// it has to take them one at a time. That's up to two scans with no filter, and with one, up to
+// about 45 × (filter_ms / elapsed_ms + 1). It also does while a balance fades, which is up to the
+// fade's time left / elapsed_ms, rounded up. The rest take constant time.
 pub fn Pid.advance(
   edit self,
   scans: u32,
@@ -137,20 +189,26 @@ pub fn Pid.advance(
   claim never allocates
   claim never frees
 
+  spec most_single_scans =
+    max(most_scans_to_settle(@filter_ms(), elapsed_ms), @fader.scans_left(elapsed_ms))
+
   var done: u32 = 0
-  while done < scans and not @slope.is_settled(elapsed_ms, measurement) {
+  while done < scans and not @is_settled(elapsed_ms, measurement) {
     invariant done <= scans and self == Pid.scan_by_scan.after(done).self
-    invariant done + @slope.scans_left(elapsed_ms, measurement)
-      <= most_scans_to_settle(@filter_ms(), elapsed_ms)
+    invariant done + @slope.scans_left(elapsed_ms, measurement) <= most_single_scans
+    invariant done + @fader.scans_left(elapsed_ms) <= most_single_scans
 
     spec before = @slope
     _ = @update(elapsed_ms, setpoint, measurement)
-    proof one_scan_closer(before, @slope, elapsed_ms, measurement)
+    proof if not before.is_settled(elapsed_ms, measurement) {
+      one_scan_closer(before, @slope, elapsed_ms, measurement)
+    }
+
     done += 1
   }
 
-  // However many scans were asked for, only a few were run singly.
-  prove done <= most_scans_to_settle(@filter_ms(), elapsed_ms)
+  // However many scans were asked for, no more than these were run singly.
+  prove done <= most_single_scans
   if done == scans { return @output() }
 
   // Only the integral changes from here on, so the other scans add up to one long scan.
@@ -199,12 +257,16 @@ fn Pid.scan_by_scan(
   @output()
 }
 
+// Whether this scan would leave the slope and the balance alone, however often it's repeated.
+fn Pid.is_settled(self, elapsed_ms: u32, measurement: Fixed) -> Bool {
+  @slope.is_settled(elapsed_ms, measurement) and @fader.is_settled(elapsed_ms)
+}
+
 // Works out the terms for an error that has lasted for a time.
 inline fn Pid.control(edit self, time_ms: u64, error: Fixed) {
   claim @is_after_steady_scans(old self, error, @ki().times(error).raw * time_ms)
 
-  @proportional = @kp.times(error)
-  @derivative = @kd.times(@slope.per_second).negated()
+  @work_out_terms(error)
 
   // These are the integrals at which the output would reach its limits.
   window = Limits {
@@ -215,11 +277,31 @@ inline fn Pid.control(edit self, time_ms: u64, error: Fixed) {
   @integrator.accumulate(time_ms, error, window)
 }
 
+inline fn Pid.work_out_terms(edit self, error: Fixed) {
+  @proportional = @kp.times(error)
+  @derivative = @kd.times(@slope.per_second).negated()
+}
+
+// Starts a new fade, from the balance that makes the terms add up to exactly this output.
+inline fn Pid.start_balance(edit self, output: Fixed) {
+  steps = i128(output.raw) - @proportional.raw - @derivative.raw - @integral().raw
+  @fader = Balance(steps, @balance_ms)
+}
+
 // The part of the output that doesn't come from the integral, in steps.
-inline fn Pid.direct_terms(self) -> i128 { i128(@proportional.raw) + @derivative.raw }
+inline fn Pid.direct_terms(self) -> i128 {
+  i128(@proportional.raw) + @derivative.raw + @fader.steps
+}
+
+// The same, for claims.
+spec fn Pid.other_terms(self) -> Int { @proportional.raw + @derivative.raw + @fader.steps }
 
 // The exact sum of the terms, in steps, before it's clamped.
-pub spec fn Pid.demand(self) -> Int { @proportional.raw + @integral().raw + @derivative.raw }
+pub spec fn Pid.demand(self) -> Int { @other_terms() + @integral().raw }
+
+spec fn Pid.clamp_integral(self, steps: Int) -> Int {
+  max(@integral_limits().low.raw, min(steps, @integral_limits().high.raw))
+}
 
 pub spec fn Pid.has_settings_of(self, other: Pid) -> Bool {
   @kp == other.kp
@@ -228,6 +310,7 @@ pub spec fn Pid.has_settings_of(self, other: Pid) -> Bool {
     and @filter_ms() == other.filter_ms()
     and @output_limits == other.output_limits
     and @integral_limits() == other.integral_limits()
+    and @balance_ms == other.balance_ms
 }
 
 // Whether the two have the same derivative, and all that the next one is worked out from.

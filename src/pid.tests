@@ -16,7 +16,7 @@ test "the output is the sum of the terms" {
   expect pid.update(1000, Fixed(30), Fixed(31)) == Fixed(2)
 }
 
-test "taking over from manual control bumps the output, unless the error is 0" {
+test "taking over with just a start bumps the output, unless the error is 0" {
   oven = PidSettings { kp: Fixed(6), ki: Fixed.ratio(1, 10), output_limits: percent }
   var cold = Pid(oven, start: Fixed(40)), ready = Pid(oven, start: Fixed(40))
   expect cold.update(100, Fixed(180), Fixed(175)).to_int(1_000_000) == 70_050_000

@@ -1,13 +1,13 @@
-// Why a PID's `advance` can take many scans as one, once its slope has settled.
+// Why a PID's `advance` can take many scans as one, once its slope and its balance have settled.
 
 part of pid
 
-// Whether this is what becomes of `start` when the error and the slope hold still, and the scans
-// offer the integrator `change` in all.
+// Whether this is what becomes of `start` when the error, the slope and the balance hold still, and
+// the scans offer the integrator `change` in all.
 spec fn Pid.is_after_steady_scans(self, start: Pid, error: Fixed, change: Int) -> Bool {
   opaque
 
-  others = @proportional.raw + @derivative.raw
+  others = @other_terms()
   total = start.integrator.total
   lowest =
     max(@integral_limits().low.raw * 1000, min(total, (@output_limits.low.raw - others) * 1000))
@@ -16,6 +16,7 @@ spec fn Pid.is_after_steady_scans(self, start: Pid, error: Fixed, change: Int) -
 
   @has_settings_of(start)
     and @slope == start.slope
+    and @fader == start.fader
     and @proportional == start.kp.times(error)
     and @derivative == start.kd.times(start.slope.per_second).negated()
     and @integrator.total == max(lowest, min(total + change, highest))
@@ -41,7 +42,7 @@ proof fn one_more_steady_scan(
   spec error = setpoint.minus(measurement)
   spec change = start.ki().times(error).raw * elapsed_ms
 
-  require start.slope.is_settled(elapsed_ms, measurement)
+  require start.is_settled(elapsed_ms, measurement)
   require (so_far >= 0 and change >= 0) or (so_far <= 0 and change <= 0)
   require (pid == start and so_far == 0) or pid.is_after_steady_scans(start, error, so_far)
 

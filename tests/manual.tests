@@ -1,0 +1,111 @@
+// A PID's manual scans, and the balance that they can leave.
+
+import blocks { Fixed, Limits, Pid, PidSettings, RateLimiter }
+
+const percent = Limits { low: Fixed(0), high: Fixed(100) }
+const oven = PidSettings { kp: Fixed(6), ki: Fixed.ratio(1, 8), output_limits: percent }
+const baking = Fixed(180)
+const most_scans = u32.max_value()
+
+test "an automatic scan carries on from a manual one's position" {
+  var pid = Pid(oven)
+  expect pid.update_manual(100, baking, Fixed(175), position: Fixed(40)) == Fixed(40)
+  expect pid.integral() == Fixed(10) and pid.balance() == Fixed(0)
+  expect pid.update(0, baking, Fixed(175)) == Fixed(40)
+  expect "{pid.update(1000, baking, Fixed(175))}" == "40.625"
+  expect pid.update_manual(100, baking, Fixed(175), position: Fixed(130)) == Fixed(100)
+  expect pid.integral() == Fixed(70)
+}
+
+test "what doesn't fit in the integral's clamp becomes a balance, which fades" {
+  var pid = Pid(oven)
+  expect pid.update_manual(100, baking, Fixed(170), position: Fixed(40)) == Fixed(40)
+  expect pid.integral() == Fixed(0) and pid.balance() == Fixed(-20)
+  for expected in ["48.125 -15", "56.25 -10", "64.375 -5", "72.5 0"] {
+    output = pid.update(2500, baking, Fixed(170))
+    expect "{output} {pid.balance()}" == expected
+  }
+}
+
+test "even with a balance time of 0, a scan of 0 ms doesn't bump the output" {
+  var pid = Pid(PidSettings { ..oven, balance_ms: 0 })
+  _ = pid.update_manual(100, baking, Fixed(170), position: Fixed(40))
+  expect pid.update(0, baking, Fixed(170)) == Fixed(40)
+  expect "{pid.update(1000, baking, Fixed(170))}" == "61.25"
+}
+
+test "a manual scan replaces the balance, and starts its fade again" {
+  var pid = Pid(oven)
+  _ = pid.update_manual(100, baking, Fixed(170), position: Fixed(40))
+  _ = pid.update(7500, baking, Fixed(170))
+  _ = pid.update_manual(60_000, baking, Fixed(170), position: Fixed(20))
+  expect pid.balance() == Fixed(-40)
+  _ = pid.update(2500, baking, Fixed(170))
+  expect pid.balance() == Fixed(-30)
+  _ = pid.update_manual(0, baking, Fixed(170), position: Fixed(70))
+  expect pid.balance() == Fixed(0) and pid.integral() == Fixed(10)
+}
+
+test "the faded balance counts in judging whether the output is pinned" {
+  var pid = Pid(oven)
+  expect pid.update_manual(100, baking, Fixed(20), position: Fixed(0)) == Fixed(0)
+  expect pid.balance() == Fixed(-960)
+  expect pid.update(1000, baking, Fixed(20)) == Fixed(100)
+  expect pid.balance() == Fixed(-864) and pid.integral() == Fixed(4)
+  expect pid.advance(most_scans, 1, baking, Fixed(20)) == Fixed(100)
+  expect pid.balance() == Fixed(0) and pid.integral() == Fixed(4)
+}
+
+test "manual scans follow the slope, so the derivative doesn't jump afterward" {
+  var pid = Pid(PidSettings { ..oven, kd: Fixed(10) })
+  _ = pid.update_manual(1000, baking, Fixed(175), position: Fixed(40))
+  _ = pid.update_manual(1000, baking, Fixed(176), position: Fixed(40))
+  expect pid.derivative == Fixed(-10) and pid.integral() == Fixed(26)
+  expect "{pid.update(1000, baking, Fixed(177))}" == "34.375"
+}
+
+test "a balance that's too large to read still holds the output exactly" {
+  largest = Fixed.max_value()
+  var pid = Pid(PidSettings { ..oven, kp: largest, kd: largest })
+  expect pid.update_manual(1000, baking, Fixed(170), position: Fixed(40)) == Fixed(40)
+  expect pid.update_manual(1000, baking, Fixed(160), position: Fixed(40)) == Fixed(40)
+  expect pid.proportional == largest and pid.derivative == largest
+  expect pid.integral() == Fixed(0) and pid.balance() == Fixed.min_value()
+  expect pid.update(0, baking, Fixed(160)) == Fixed(40)
+}
+
+// This would take minutes if it waited for the balance time to pass.
+test "advancing is quick while a balance can't fade, or once there's none" {
+  var pid = Pid(PidSettings { ..oven, balance_ms: u32.max_value() })
+  _ = pid.update_manual(100, baking, Fixed(170), position: Fixed(40))
+  expect pid.advance(most_scans, 0, baking, Fixed(170)) == Fixed(40)
+
+  // These leave no balance, and one of a single step.
+  position = each(Fixed(60), Fixed { raw: Fixed(60).raw - 1 })
+  _ = pid.update_manual(100, baking, Fixed(170), position)
+  expect pid.advance(most_scans, 1, baking, Fixed(170)) == Fixed(100)
+}
+
+// Returns the flow's peak and its last value.
+fn run_flow_loop(tracks_valve: Bool) -> (Fixed, Fixed) {
+  var pid = Pid(PidSettings { kp: Fixed(1), ki: Fixed.ratio(1, 2), output_limits: percent })
+  var valve = RateLimiter(Fixed(2)), flow = Fixed(0), peak = Fixed(0)
+  setpoint = Fixed(40)
+  for _ in 0..6000 {
+    output = pid.update(100, setpoint, flow)
+    position = valve.update(100, output)
+    if tracks_valve and position != output { _ = pid.update_manual(0, setpoint, flow, position) }
+
+    flow = flow.plus(position.minus(flow).divided_by(Fixed(30)))
+    peak = max(peak, flow)
+  }
+
+  (peak, flow)
+}
+
+test "a loop that's told where its lagging valve is doesn't overshoot" {
+  (peak, flow) = run_flow_loop(tracks_valve: true)
+  expect peak <= Fixed.ratio(402, 10)
+  expect flow.minus(Fixed(40)).abs() <= Fixed.ratio(1, 100)
+  expect run_flow_loop(tracks_valve: false).0.to_int(10) == 557
+}
