@@ -41,7 +41,14 @@ fn main() {
   time_updates("Integrator", (ms, input) => integrator.update(ms, input))
   time_updates("Pid", (ms, input) => pid.update(ms, Fixed.zero(), input))
 
+  var manual = copy pid
+  time_updates("Manual Pid", (ms, input) => manual.update_manual(ms, Fixed.zero(), input, input))
+
   time_advance("RateLimiter", () => limiter.advance(most_scans, 1, Fixed(1)))
   time_advance("Integrator", () => integrator.advance(most_scans, 1, Fixed(1)))
   time_advance("Pid", () => pid.advance(most_scans, 1, Fixed(1), Fixed.zero()))
+  time_advance(
+    "Manual Pid",
+    () => manual.advance_manual(most_scans, 1, Fixed(1), Fixed(0), Fixed(1)),
+  )
 }

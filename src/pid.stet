@@ -257,6 +257,57 @@ fn Pid.scan_by_scan(
   @output()
 }
 
+// Runs many identical manual scans, and returns the output. Like `advance`, it takes them one at a
+// time until the derivative has died away, but it never waits for a balance.
+pub fn Pid.advance_manual(
+  edit self,
+  scans: u32,
+  elapsed_ms: u32,
+  setpoint: Fixed,
+  measurement: Fixed,
+  position: Fixed,
+) -> Fixed {
+  claim same as Pid.manual_scan_by_scan
+  claim never allocates
+  claim never frees
+
+  var done: u32 = 0
+  while done < scans {
+    invariant done <= scans and self == Pid.manual_scan_by_scan.after(done).self
+    invariant done == 0 or not @slope.is_settled(elapsed_ms, measurement)
+    invariant done + @slope.scans_left(elapsed_ms, measurement)
+      <= most_scans_to_settle(@filter_ms(), elapsed_ms)
+
+    spec before = @slope
+    _ = @update_manual(elapsed_ms, setpoint, measurement, position)
+    done += 1
+
+    // A manual scan keeps nothing from the last one but the slope, so the rest would repeat this.
+    if @slope.is_settled(elapsed_ms, measurement) { break }
+    proof one_scan_closer(before, @slope, elapsed_ms, measurement)
+  }
+
+  // However many scans were asked for, only a few were run.
+  prove done <= most_scans_to_settle(@filter_ms(), elapsed_ms)
+  prove every i in Int(done)..Int(scans) + 1 { Pid.manual_scan_by_scan.after(i).self == self }
+  @output()
+}
+
+fn Pid.manual_scan_by_scan(
+  edit self,
+  scans: u32,
+  elapsed_ms: u32,
+  setpoint: Fixed,
+  measurement: Fixed,
+  position: Fixed,
+) -> Fixed {
+  for _ in 0..scans {
+    _ = @update_manual(elapsed_ms, setpoint, measurement, position)
+  }
+
+  @output()
+}
+
 // Whether this scan would leave the slope and the balance alone, however often it's repeated.
 fn Pid.is_settled(self, elapsed_ms: u32, measurement: Fixed) -> Bool {
   @slope.is_settled(elapsed_ms, measurement) and @fader.is_settled(elapsed_ms)

@@ -211,6 +211,27 @@ test "advancing is the same as updating" (filter_ms: u8, runs: List<(u8, u8, i8,
   }
 }
 
+test "advancing is the same as updating, through manual scans and fades" (
+  filter_ms: u8,
+  balance_ms: u16,
+  runs: List<(u8, u8, i8, i8, i8?)>,
+) {
+  var pid = Pid(PidSettings { ..heater, kd: Fixed(5), filter_ms, balance_ms }), plain = copy pid
+  for (scans, ms, target, reading, manual) in runs {
+    setpoint = Fixed(target)
+    measurement = Fixed(reading)
+    if manual is some(position) {
+      expect pid.advance_manual(scans, ms, setpoint, measurement, Fixed(position))
+        == plain.manual_scan_by_scan(scans, ms, setpoint, measurement, Fixed(position))
+    } else {
+      expect pid.advance(scans, ms, setpoint, measurement)
+        == plain.scan_by_scan(scans, ms, setpoint, measurement)
+    }
+
+    expect pid == plain
+  }
+}
+
 // These would take minutes if they ran every scan.
 test "it advances over the most scans that there can be" {
   var pid = Pid(PidSettings { ..heater, kd: Fixed(5), filter_ms: 1000 })

@@ -54,6 +54,9 @@ test "the faded balance counts in judging whether the output is pinned" {
   expect pid.balance() == Fixed(-864) and pid.integral() == Fixed(4)
   expect pid.advance(most_scans, 1, baking, Fixed(20)) == Fixed(100)
   expect pid.balance() == Fixed(0) and pid.integral() == Fixed(4)
+
+  expect pid.advance_manual(most_scans, 1, baking, Fixed(175), position: Fixed(40)) == Fixed(40)
+  expect pid.balance() == Fixed(0) and pid.integral() == Fixed(10)
 }
 
 test "manual scans follow the slope, so the derivative doesn't jump afterward" {
@@ -84,6 +87,21 @@ test "advancing is quick while a balance can't fade, or once there's none" {
   position = each(Fixed(60), Fixed { raw: Fixed(60).raw - 1 })
   _ = pid.update_manual(100, baking, Fixed(170), position)
   expect pid.advance(most_scans, 1, baking, Fixed(170)) == Fixed(100)
+}
+
+test "the most manual scans are quick, whatever the balance" (
+  settings: PidSettings,
+  elapsed_ms: u32,
+  setpoint: Fixed,
+  first: Fixed,
+  measurement: Fixed,
+  position: Fixed,
+) {
+  // A long filter rightly takes many single scans.
+  var pid = Pid(PidSettings { ..settings, filter_ms: settings.filter_ms % 8 })
+  _ = pid.update_manual(elapsed_ms, setpoint, first, position)
+  output = pid.advance_manual(most_scans, elapsed_ms, setpoint, measurement, position)
+  expect output == settings.output_limits.clamp(position) and pid.derivative == Fixed.zero()
 }
 
 // Returns the flow's peak and its last value.
