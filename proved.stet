@@ -236,7 +236,7 @@ pub fn vary_setpoint(pid: Pid, setpoint: Fixed, scans: [(u32, Fixed, Fixed)]) ->
   steady.derivative == varied.derivative
 }
 
-// A scan also does arithmetic, reads its blocks and may replace one, as it does to retune a PID.
+// A scan also does arithmetic, reads its blocks and may replace one.
 // None of that touches the heap either. Add any new `pub fn` here, unless it has these claims
 // itself.
 pub fn do_the_rest_of_a_scan(a: Fixed, b: Fixed, n: Int, delay_ms: u32, settings: PidSettings) {

@@ -45,6 +45,15 @@ pub fn Integrator.reset(edit self, value: Fixed) {
   @total = thousandths(@limits.clamp(value))
 }
 
+// Keeps the value, with its fraction of a step, as far as the new limits allow.
+internal fn Integrator.retune(edit self, gain: Fixed, limits: Limits) {
+  claim @gain == gain and @limits == limits
+  claim @total == max(limits.low.raw * 1000, min(old @total, limits.high.raw * 1000))
+
+  total = @total.clamp(thousandths(limits.low), thousandths(limits.high))
+  self = Integrator { gain, limits, total }
+}
+
 // Runs one scan, and returns the output.
 pub fn Integrator.update(edit self, elapsed_ms: u32, input: Fixed) -> Fixed {
   spec sum = old @total + (old @gain).times(input).raw * elapsed_ms

@@ -33,13 +33,16 @@ pub type Pid {
   pub readonly kd: Fixed,
   pub readonly output_limits: Limits,
   pub readonly balance_ms: u32,
-  // The latest scan's terms.
+  // The latest scan's terms, under the present settings.
   pub readonly proportional: Fixed = Fixed.zero(),
   pub readonly derivative: Fixed = Fixed.zero(),
   integrator: Integrator,
   slope: Slope,
   fader: Balance = Balance.zero(),
+  // The latest scan's error, which a retune needs.
+  error: Fixed = Fixed.zero(),
 }
+  claim @proportional == @kp.times(@error) and @derivative == @kd.times(@slope.per_second).negated()
 
 Pid is Equal
 
@@ -47,15 +50,13 @@ Pid is Equal
 // adds kp × error to it, and that scan's ki × error × time. To take over from an actuator's
 // position without that bump, use `update_manual`.
 pub fn Pid.new(settings: PidSettings, start: Fixed = Fixed.zero()) -> Pid {
-  claim result.kp == settings.kp and result.ki() == settings.ki and result.kd == settings.kd
-  claim result.filter_ms() == settings.filter_ms and result.output_limits == settings.output_limits
-  claim result.integral_limits() == (settings.integral_limits else settings.output_limits)
-  claim result.balance_ms == settings.balance_ms
+  claim result.has_settings(settings)
   claim result.integral() == result.integral_limits().clamp(start)
   claim result.integrator == Integrator(settings.ki, result.integral_limits(), start)
 
   // Before its first scan, it asks for nothing but its start.
   claim result.proportional.raw == 0 and result.derivative.raw == 0 and result.balance().raw == 0
+  claim result.error.raw == 0
   claim result.output() == settings.output_limits.clamp(result.integral())
 
   integral_limits = settings.integral_limits else settings.output_limits
@@ -102,7 +103,7 @@ pub fn Pid.update(edit self, elapsed_ms: u32, setpoint: Fixed, measurement: Fixe
 
   claim result == @output() and @output_limits.low.raw <= result.raw <= @output_limits.high.raw
   claim @proportional == @kp.times(error) and @derivative == @kd.times(@slope.per_second).negated()
-  claim @slope.is_after_scan(old @slope, elapsed_ms, measurement)
+  claim @error == error and @slope.is_after_scan(old @slope, elapsed_ms, measurement)
   claim @fader.is_after_scan(old @fader, elapsed_ms)
 
   // The integral never asks for more than the output can give, so it stops once that's pinned.
@@ -152,7 +153,7 @@ pub fn Pid.update_manual(
 
   claim result == @output() and result == @output_limits.clamp(position)
   claim @proportional == @kp.times(error) and @derivative == @kd.times(@slope.per_second).negated()
-  claim @slope.is_after_scan(old @slope, elapsed_ms, measurement)
+  claim @error == error and @slope.is_after_scan(old @slope, elapsed_ms, measurement)
 
   // The integral takes all that it can, and the balance has the rest. Nothing from before is kept.
   claim @integrator.total
@@ -308,6 +309,57 @@ fn Pid.manual_scan_by_scan(
   @output()
 }
 
+// Changes all of the settings between two scans. The output stays as it was, as far as the new
+// limits allow. The same settings change nothing, so it's safe to call this in every scan.
+pub fn Pid.retune(edit self, settings: PidSettings) {
+  spec clamp = settings.integral_limits else settings.output_limits
+  spec kept_total = max(clamp.low.raw * 1000, min(old @integrator.total, clamp.high.raw * 1000))
+  spec kept_terms = kept_total / 1000 + old @fader.steps
+
+  claim @has_settings(settings) and @output() == settings.output_limits.clamp((old self).output())
+  claim @error == old @error
+  claim @slope.per_second == old @slope.per_second and @slope.previous == old @slope.previous
+  claim if (old self).has_settings(settings) { self == old self }
+
+  // If the output is right once the integral is in its new clamp, nothing more changes. Otherwise
+  // the terms add up to exactly the output, and the integral takes all that it can of the change.
+  claim if @clamp_output(@proportional.raw + @derivative.raw + kept_terms) == @output().raw {
+    @integrator.total == kept_total and @fader == old @fader
+  } else {
+    @demand() == @output().raw
+      and @integral().raw
+        == @clamp_integral(@output().raw - @proportional.raw - @derivative.raw - old @fader.steps)
+  }
+
+  // Only an integral that moves drops its fraction, and only a balance that changes starts again.
+  claim @integrator.total
+    == if @integral().raw == kept_total / 1000 { kept_total } else { @integral().raw * 1000 }
+  claim @fader
+    == if @fader.steps == old @fader.steps {
+      old @fader
+    } else {
+      Balance(@fader.steps, @balance_ms)
+    }
+
+  claim never allocates
+  claim never frees
+
+  output = settings.output_limits.clamp(@output())
+  @kp = settings.kp
+  @kd = settings.kd
+  @output_limits = settings.output_limits
+  @balance_ms = settings.balance_ms
+  @slope.set_filter(settings.filter_ms)
+  @integrator.retune(settings.ki, settings.integral_limits else settings.output_limits)
+  @work_out_terms(@error)
+  if @output() == output { return }
+
+  needed = output.raw - @direct_terms()
+  integral = @integral_limits().clamp(saturate(needed))
+  if integral != @integral() { @integrator.reset(integral) }
+  if integral.raw != needed { @start_balance(output) }
+}
+
 // Whether this scan would leave the slope and the balance alone, however often it's repeated.
 fn Pid.is_settled(self, elapsed_ms: u32, measurement: Fixed) -> Bool {
   @slope.is_settled(elapsed_ms, measurement) and @fader.is_settled(elapsed_ms)
@@ -329,6 +381,7 @@ inline fn Pid.control(edit self, time_ms: u64, error: Fixed) {
 }
 
 inline fn Pid.work_out_terms(edit self, error: Fixed) {
+  @error = error
   @proportional = @kp.times(error)
   @derivative = @kd.times(@slope.per_second).negated()
 }
@@ -350,8 +403,22 @@ spec fn Pid.other_terms(self) -> Int { @proportional.raw + @derivative.raw + @fa
 // The exact sum of the terms, in steps, before it's clamped.
 pub spec fn Pid.demand(self) -> Int { @other_terms() + @integral().raw }
 
+spec fn Pid.clamp_output(self, steps: Int) -> Int {
+  max(@output_limits.low.raw, min(steps, @output_limits.high.raw))
+}
+
 spec fn Pid.clamp_integral(self, steps: Int) -> Int {
   max(@integral_limits().low.raw, min(steps, @integral_limits().high.raw))
+}
+
+pub spec fn Pid.has_settings(self, settings: PidSettings) -> Bool {
+  @kp == settings.kp
+    and @ki() == settings.ki
+    and @kd == settings.kd
+    and @filter_ms() == settings.filter_ms
+    and @output_limits == settings.output_limits
+    and @integral_limits() == (settings.integral_limits else settings.output_limits)
+    and @balance_ms == settings.balance_ms
 }
 
 pub spec fn Pid.has_settings_of(self, other: Pid) -> Bool {

@@ -36,7 +36,7 @@ test "limits that leave out 0 offset the output, unless the integral has a clamp
   expect plain.update(100, Fixed(15), Fixed.zero()) == Fixed(30)
 }
 
-test "retuning keeps the integral, but the output jumps with kp and loses its derivative" {
+test "a new PID that starts from an old one's integral jumps with kp, and loses its derivative" {
   settings = PidSettings { ..heater, kd: Fixed(3), filter_ms: 1000 }
   var pid = Pid(settings, start: Fixed(40))
   _ = pid.update(0, Fixed(30), Fixed(18))

@@ -17,6 +17,7 @@ spec fn Pid.is_after_steady_scans(self, start: Pid, error: Fixed, change: Int) -
   @has_settings_of(start)
     and @slope == start.slope
     and @fader == start.fader
+    and @error == error
     and @proportional == start.kp.times(error)
     and @derivative == start.kd.times(start.slope.per_second).negated()
     and @integrator.total == max(lowest, min(total + change, highest))

@@ -20,6 +20,9 @@ pub fn Slope.new(filter_ms: u32) -> Slope {
   Slope { filter_ms, per_second: Fixed.zero(), previous: none }
 }
 
+// Keeps the slope and the last reading.
+pub fn Slope.set_filter(edit self, filter_ms: u32) { @filter_ms = filter_ms }
+
 pub inline fn Slope.update(edit self, elapsed_ms: u32, reading: Fixed) {
   claim @is_after_scan(old self, elapsed_ms, reading)
 

@@ -1,10 +1,8 @@
 // A PID's manual scans, and the balance that they can leave.
 
-import blocks { Fixed, Limits, Pid, PidSettings, RateLimiter }
+import blocks { Fixed, Pid, PidSettings, RateLimiter }
+import ./oven { baking, oven, percent }
 
-const percent = Limits { low: Fixed(0), high: Fixed(100) }
-const oven = PidSettings { kp: Fixed(6), ki: Fixed.ratio(1, 8), output_limits: percent }
-const baking = Fixed(180)
 const most_scans = u32.max_value()
 
 test "an automatic scan carries on from a manual one's position" {

@@ -1,0 +1,110 @@
+// Giving a running PID new settings.
+
+import blocks { Fixed, Limits, Pid, PidSettings }
+import ./oven { baking, oven, percent }
+
+// The output, the integral and the balance.
+fn state(pid: Pid) -> Text { "{pid.output()} {pid.integral()} {pid.balance()}" }
+
+test "a new kd changes the derivative at once, and the integral makes up for it" {
+  var pid = Pid(PidSettings { ..oven, kd: Fixed(10) })
+  _ = pid.update_manual(1000, baking, Fixed(175), position: Fixed(40))
+  _ = pid.update_manual(1000, baking, Fixed(176), position: Fixed(40))
+  _ = pid.update(1000, baking, Fixed(177))
+  pid.retune(PidSettings { ..oven, kd: Fixed(20) })
+  expect state(pid) == "34.375 36.375 0" and pid.derivative == Fixed(-20)
+}
+
+test "what the integral can't take becomes a balance, whose fade goes on as it began" {
+  var pid = Pid(oven, start: Fixed(40))
+  expect pid.update(0, baking, Fixed(175)) == Fixed(70)
+  pid.retune(PidSettings { ..oven, kp: Fixed(10) })
+  expect state(pid) == "70 20 0"
+  pid.retune(PidSettings { ..oven, kp: Fixed(20) })
+  expect state(pid) == "70 0 -30"
+  _ = pid.update(5000, baking, Fixed(175))
+  expect state(pid) == "88.125 3.125 -15"
+  pid.retune(PidSettings { ..oven, kp: Fixed(20), balance_ms: 60_000 })
+  _ = pid.update(5000, baking, Fixed(175))
+  expect state(pid) == "100 3.125 0"
+}
+
+test "a remainder is added to the balance, which then fades over the new time" {
+  var pid = Pid(oven)
+  _ = pid.update_manual(100, baking, Fixed(170), position: Fixed(40))
+  _ = pid.update(5000, baking, Fixed(170))
+  expect state(pid) == "56.25 6.25 -10"
+  pid.retune(PidSettings { ..oven, kp: Fixed(8), ki: Fixed(0), balance_ms: 20_000 })
+  expect state(pid) == "56.25 0 -23.75"
+  _ = pid.update(16_000, baking, Fixed(170))
+  expect state(pid) == "75.25 0 -4.75"
+}
+
+test "a pinned output stays put, and new limits move it no further than they must" {
+  var pid = Pid(oven)
+  _ = pid.update(100, baking, Fixed(130))
+  expect state(pid) == "100 0 0"
+  pid.retune(PidSettings { ..oven, kp: Fixed(3) })
+  expect state(pid) == "100 0 0"
+
+  gentle = PidSettings { ..oven, kp: Fixed(1) }
+  pid.retune(gentle)
+  expect state(pid) == "100 50 0"
+  pid.retune(PidSettings { ..gentle, output_limits: Limits { low: Fixed(0), high: Fixed(45) } })
+  expect state(pid) == "45 45 0"
+  pid.retune(gentle)
+  expect state(pid) == "45 0 -5"
+}
+
+test "before the first scan, there's no error or slope to work from" {
+  var pid = Pid(oven, start: Fixed(40))
+  clamp = Limits { low: Fixed(0), high: Fixed(10) }
+  pid.retune(PidSettings { ..oven, kp: Fixed(20), kd: Fixed(5), integral_limits: clamp })
+  expect state(pid) == "40 10 30" and pid.proportional == Fixed(0) and pid.derivative == Fixed(0)
+}
+
+test "the last error is kept, even when kp hides it" {
+  kp = each(Fixed(0), Fixed.max_value())
+  var pid = Pid(PidSettings { ..oven, kp })
+  _ = pid.update(0, baking, Fixed(175))
+  pid.retune(oven)
+  expect pid.proportional == Fixed(30)
+}
+
+test "a new filter carries on from the slope and the remembered measurement" {
+  var pid = Pid(PidSettings { ..oven, kd: Fixed(1) })
+  _ = pid.update(1000, baking, Fixed(170))
+  _ = pid.update(1000, baking, Fixed(172))
+  _ = pid.update(0, baking, Fixed(175))
+  pid.retune(PidSettings { ..oven, kd: Fixed(1), filter_ms: 1000 })
+  expect pid.derivative == Fixed(-2)
+  _ = pid.update(1000, baking, Fixed(176))
+  expect pid.derivative == Fixed(-3)
+}
+
+test "the integral only drops its fraction of a step if it moves" {
+  step = Fixed { raw: 1 }
+  slow = PidSettings { kp: Fixed(1), ki: Fixed(1), output_limits: percent }
+
+  // These leave the integral alone, move it, and would move it but for its clamp.
+  (start, kp, has_fraction) = each((5, 1, true), (5, 2, false), (0, 2, true))
+  var pid = Pid(slow, start: Fixed(start))
+  _ = pid.update(999, step, Fixed(0))
+  pid.retune(PidSettings { ..slow, kp: Fixed(kp), balance_ms: 5000 })
+  integral = pid.integral()
+  _ = pid.update(1, step, Fixed(0))
+  expect pid.integral() == if has_fraction { integral.plus(step) } else { integral }
+}
+
+test "a panel can send the same settings in every scan" {
+  settings = PidSettings { ..oven, kd: Fixed(10), filter_ms: 500 }
+  var pid = Pid(settings)
+  _ = pid.update_manual(100, baking, Fixed(150), position: Fixed(40))
+  var undisturbed = copy pid
+  for scan in 0..2000 {
+    pid.retune(settings)
+    temperature = Fixed.ratio(6000 + scan, 40)
+    expect pid.update(7, baking, temperature) == undisturbed.update(7, baking, temperature)
+    expect pid == undisturbed
+  }
+}
