@@ -134,9 +134,9 @@ pub fn Pid.update(edit self, elapsed_ms: u32, setpoint: Fixed, measurement: Fixe
   claim never allocates
   claim never frees
 
-  @slope.update(elapsed_ms, measurement)
+  @measure(elapsed_ms, setpoint, measurement)
   @fader.fade(elapsed_ms)
-  @control(elapsed_ms, setpoint.minus(measurement))
+  @integrate(elapsed_ms)
   @output()
 }
 
@@ -166,9 +166,7 @@ pub fn Pid.update_manual(
   claim never allocates
   claim never frees
 
-  @slope.update(elapsed_ms, measurement)
-  @work_out_terms(setpoint.minus(measurement))
-
+  @measure(elapsed_ms, setpoint, measurement)
   output = @output_limits.clamp(position)
   @integrator.reset(saturate(i128(output.raw) - @proportional.raw - @derivative.raw))
   @start_balance(output)
@@ -213,7 +211,7 @@ pub fn Pid.advance(
   if done == scans { return @output() }
 
   // Only the integral changes from here on, so the other scans add up to one long scan.
-  error = setpoint.minus(measurement)
+  spec error = setpoint.minus(measurement)
   spec change = @ki().times(error).raw * elapsed_ms
   prove every i in Int(done) + 1..Int(scans) + 1 {
     Pid.scan_by_scan.after(i).self.is_after_steady_scans(self, error, (i - done) * change)
@@ -230,7 +228,8 @@ pub fn Pid.advance(
 
   spec settled = self
   rest_ms = u64(scans - done) * elapsed_ms
-  @control(rest_ms, error)
+  @measure(elapsed_ms, setpoint, measurement)
+  @integrate(rest_ms)
   prove @ki().times(error).raw * rest_ms == (scans - done) * change
   prove @is_after_steady_scans(settled, error, (scans - done) * change)
   prove self == Pid.scan_by_scan.after(scans).self by {
@@ -351,7 +350,8 @@ pub fn Pid.retune(edit self, settings: PidSettings) {
   @balance_ms = settings.balance_ms
   @slope.set_filter(settings.filter_ms)
   @integrator.retune(settings.ki, settings.integral_limits else settings.output_limits)
-  @work_out_terms(@error)
+  @proportional = @kp.times(@error)
+  @derivative = @kd.times(@slope.per_second).negated()
   if @output() == output { return }
 
   needed = output.raw - @direct_terms()
@@ -365,11 +365,17 @@ fn Pid.is_settled(self, elapsed_ms: u32, measurement: Fixed) -> Bool {
   @slope.is_settled(elapsed_ms, measurement) and @fader.is_settled(elapsed_ms)
 }
 
-// Works out the terms for an error that has lasted for a time.
-inline fn Pid.control(edit self, time_ms: u64, error: Fixed) {
-  claim @is_after_steady_scans(old self, error, @ki().times(error).raw * time_ms)
+// Works out the proportional term and the derivative, as every scan does.
+inline fn Pid.measure(edit self, elapsed_ms: u32, setpoint: Fixed, measurement: Fixed) {
+  @slope.update(elapsed_ms, measurement)
+  @error = setpoint.minus(measurement)
+  @proportional = @kp.times(@error)
+  @derivative = @kd.times(@slope.per_second).negated()
+}
 
-  @work_out_terms(error)
+// Moves the integral, for an error that has lasted for a time.
+inline fn Pid.integrate(edit self, time_ms: u64) {
+  claim @is_after_steady_scans(old self, @error, @ki().times(@error).raw * time_ms)
 
   // These are the integrals at which the output would reach its limits.
   window = Limits {
@@ -377,13 +383,7 @@ inline fn Pid.control(edit self, time_ms: u64, error: Fixed) {
     high: saturate(@output_limits.high.raw - @direct_terms()),
   }
 
-  @integrator.accumulate(time_ms, error, window)
-}
-
-inline fn Pid.work_out_terms(edit self, error: Fixed) {
-  @error = error
-  @proportional = @kp.times(error)
-  @derivative = @kd.times(@slope.per_second).negated()
+  @integrator.accumulate(time_ms, @error, window)
 }
 
 // Starts a new fade, from the balance that makes the terms add up to exactly this output.
