@@ -182,6 +182,64 @@ pub fn take_over_at_setpoint(
   pid.update(elapsed_ms, setpoint, setpoint)
 }
 
+// Whatever came before, a manual scan gives its position, as far as the limits allow, and handing
+// back to automatic control doesn't move the output at all.
+pub fn hand_over(
+  edit pid: Pid,
+  elapsed_ms: u32,
+  setpoint: Fixed,
+  measurement: Fixed,
+  position: Fixed,
+) -> (Fixed, Fixed) {
+  claim result.0 == (old pid.output_limits).clamp(position) and result.1 == result.0
+
+  manual = pid.update_manual(elapsed_ms, setpoint, measurement, position)
+  (manual, pid.update(0, setpoint, measurement))
+}
+
+// After a scan of either kind and any number of retunes, the output is just what each one's limits
+// left of it, and the next automatic scan starts from exactly there.
+pub fn retune_and_resume(
+  edit pid: Pid,
+  elapsed_ms: u32,
+  setpoint: Fixed,
+  measurement: Fixed,
+  position: Fixed?,
+  tunings: [PidSettings],
+) -> Bool {
+  claim result
+
+  var output = if position is some(manual) {
+    pid.update_manual(elapsed_ms, setpoint, measurement, manual)
+  } else {
+    pid.update(elapsed_ms, setpoint, measurement)
+  }
+
+  for settings in tunings {
+    invariant pid.output() == output and pid.last_error() == setpoint.minus(measurement)
+
+    pid.retune(settings)
+    output = settings.output_limits.clamp(output)
+  }
+
+  pid.output() == output and pid.update(0, setpoint, measurement) == output
+}
+
+// However time is cut into automatic scans, and whatever their inputs, a balance follows a straight
+// line, and is gone once its time has passed.
+pub fn wait_for_balance(edit pid: Pid, scans: [(u32, Fixed, Fixed)]) {
+  spec waited_ms = scans.sum(scan => scan.0)
+
+  claim pid.exact_balance() == (old pid).balance_in(waited_ms)
+  claim if waited_ms >= (old pid).fade_left_ms() { pid.balance().raw == 0 }
+
+  for at, (elapsed_ms, setpoint, measurement) in scans {
+    invariant pid.has_faded_from(old pid, scans[..at].sum(scan => scan.0))
+
+    _ = pid.update(elapsed_ms, setpoint, measurement)
+  }
+}
+
 // A PID has no derivative until its measurement changes, whatever that is at first.
 pub fn start_steady(
   settings: PidSettings,

@@ -35,7 +35,7 @@ pub fn Balance.new(steps: Steps, time_ms: u32) -> Balance {
 }
 
 pub inline fn Balance.fade(edit self, elapsed_ms: u32) {
-  claim @is_after_scan(old self, elapsed_ms)
+  claim @is_after(old self, elapsed_ms)
 
   // It never grows or changes sign, and it's gone once its time has passed.
   claim min(old @steps, 0) <= @steps <= max(old @steps, 0)
@@ -50,9 +50,9 @@ pub inline fn Balance.fade(edit self, elapsed_ms: u32) {
 // Returns true only if this scan would change nothing, however often it's repeated.
 pub inline fn Balance.is_settled(self, elapsed_ms: u32) -> Bool { @steps == 0 or elapsed_ms == 0 }
 
-// Whether this is what one scan makes of `before`.
-pub spec fn Balance.is_after_scan(self, before: Balance, elapsed_ms: u32) -> Bool {
-  if before.is_settled(elapsed_ms) { return self == before }
+// Whether this is what becomes of `before` in that time.
+pub spec fn Balance.is_after(self, before: Balance, elapsed_ms: Int) -> Bool {
+  if before.steps == 0 or elapsed_ms == 0 { return self == before }
 
   left_ms = max(before.left_ms - elapsed_ms, 0)
   @steps == before.start * left_ms / before.fade_ms

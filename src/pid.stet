@@ -104,7 +104,10 @@ pub fn Pid.update(edit self, elapsed_ms: u32, setpoint: Fixed, measurement: Fixe
   claim result == @output() and @output_limits.low.raw <= result.raw <= @output_limits.high.raw
   claim @proportional == @kp.times(error) and @derivative == @kd.times(@slope.per_second).negated()
   claim @error == error and @slope.is_after_scan(old @slope, elapsed_ms, measurement)
-  claim @fader.is_after_scan(old @fader, elapsed_ms)
+  claim @fader.is_after(old @fader, elapsed_ms)
+
+  // The balance never grows or changes sign.
+  claim min(old @fader.steps, 0) <= @fader.steps <= max(old @fader.steps, 0)
 
   // The integral never asks for more than the output can give, so it stops once that's pinned.
   claim if @integral().raw > before { @demand() <= @output_limits.high.raw }
@@ -402,6 +405,19 @@ spec fn Pid.other_terms(self) -> Int { @proportional.raw + @derivative.raw + @fa
 
 // The exact sum of the terms, in steps, before it's clamped.
 pub spec fn Pid.demand(self) -> Int { @other_terms() + @integral().raw }
+
+pub spec fn Pid.last_error(self) -> Fixed { @error }
+pub spec fn Pid.exact_balance(self) -> Int { @fader.steps }
+pub spec fn Pid.fade_left_ms(self) -> Int { @fader.left_ms }
+
+// Where the present fade's straight line gets to, after this much more time.
+pub spec fn Pid.balance_in(self, time_ms: Int) -> Int {
+  @fader.start * max(@fader.left_ms - time_ms, 0) / @fader.fade_ms
+}
+
+pub spec fn Pid.has_faded_from(self, earlier: Pid, time_ms: Int) -> Bool {
+  @fader.is_after(earlier.fader, time_ms)
+}
 
 spec fn Pid.clamp_output(self, steps: Int) -> Int {
   max(@output_limits.low.raw, min(steps, @output_limits.high.raw))
