@@ -1,12 +1,12 @@
 # Notes
 
 ## Open questions about the spec
-None.
+- Should `==` on two PIDs count the last error? A retune needs it, so it's now part of a PID's state, and it counts. That's the one answer that can change in a program that uses no manual scans or retunes: two PIDs whose different errors gave the same terms, as with a kp of 0, used to be equal. Leaving it out would let equal PIDs behave differently after the same retune.
 
 ## Rules that must always hold
 1. A result that's too large stops at the largest or smallest number. It never wraps around and slams an actuator the other way.
 2. An integrator never leaves its clamp.
-3. Nothing winds up: while an output is pinned, its integrator stores no more in that direction. A manual scan or a retune may set a PID's integral, but only as far as it takes to give the output.
+3. Nothing winds up: while an output is pinned, its integrator stores no more in that direction. A manual scan or a retune may set a PID's integral, but only as far as it takes to give the output or to stay in its clamp.
 4. In one update, a rate limiter's output never moves by more than its limit times the elapsed time.
 5. A timer never switches early, and always switches once its delay has passed, however long the machine has run, and even if that delay is many times round the tick counter.
 6. Advancing a block over many scans leaves it just as updating it that many times would, whether a PID's scans are automatic or manual.
@@ -27,12 +27,11 @@ None.
 - A PID's first scan has no derivative, and a new setpoint never causes one.
 - A scan of 0 ms updates a PID's proportional term, but leaves a change in the measurement for the next scan's derivative.
 - A PID's error, its slope and each product saturate separately. The four terms are then added exactly, and clamped once, so two saturated terms can cancel.
-- A manual scan's output is its position, clamped to the output's limits. Its proportional term, slope and derivative are an automatic scan's. The integral is reset to the output minus those two terms, within its clamp. What doesn't fit replaces the balance, whose fade starts again.
-- The balance starts at 0. It's kept exactly, and saturates only when it's read. It's the amount at its fade's start × time left / balance time, rounded toward 0. The balance time is 10,000 ms unless it's set, and 0 acts as 1 ms.
+- A manual scan sets the integral as a reset does, so it drops any stored fraction. It replaces any old balance, and starts the fade again.
+- The balance starts at 0. It's kept exactly, and saturates only when it's read. It's the amount at its fade's start × time left / balance time, rounded toward 0. A balance time of 0 acts as 1 ms.
 - An automatic scan fades the balance first, and then moves the integral.
 - An output only has to leave a limit at once, or stay pinned under a steady error, when no balance is left.
 - A retune takes no time, and keeps the slope and the remembered measurement. It works out the proportional term and the derivative again from the last error and the slope, which are 0 before the first scan, and moves the integral into its new clamp.
 - If a retune's output is then the old one, clamped to the new limits, nothing more changes. Otherwise the integral moves as little as it takes, within its clamp, and drops its stored fraction if it moves. Any remainder is added to the balance, whose fade starts again over the new balance time. With no remainder, a fade goes on as it began.
-- Many manual scans in one call are as quick as automatic ones with no balance. Automatic ones may go singly while a balance fades.
 - Advancing by 0 scans changes nothing, and returns the current output.
 - A `Fixed` prints to nine decimal places, without trailing zeros. One that rounds to 0 has no minus sign.

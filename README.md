@@ -58,36 +58,75 @@ Each block has `update(elapsed_ms, …)`, which runs a scan and returns the outp
 | `OffDelay(delay_ms)` | a Bool | On with the input, and until it has been off for the delay. |
 | `Integrator(gain, limits, start)` | a Fixed | The sum of gain × input × seconds, kept within its limits. `reset(value)` sets it. |
 | `RateLimiter(limit, start)` | a Fixed | Follows the input, by at most `limit` a second. |
-| `Pid(settings, start)` | a setpoint and a measurement | kp × error + the integral of ki × error - kd × the measurement's slope, kept within `output_limits`. |
+| `Pid(settings, start)` | a setpoint and a measurement | kp × error + the integral of ki × error - kd × the measurement's slope + any balance (see below), kept within `output_limits`. |
 
 - `start` is optional, and is 0 by default. For a PID it's the integral's first value, and is clamped. So with limits of 20 to 100 the integral starts at 20, and with a ki of 0 it stays there. For no such offset, set `integral_limits` to include 0.
 - A timer's delay starts at the scan that first sees its input change.
 - A PID's integral is clamped to `integral_limits`, which are the output's unless you set them. Set `filter_ms` to smooth the derivative of a noisy sensor.
 - That filter rounds toward 0 in each scan, so it reads a steady slope as too gentle, by up to (`filter_ms` / `elapsed_ms` + 1) steps a second. With a 60 s filter and a 1 ms scan, it reads a ramp of 1 an hour 5% low, and doesn't see one of 1 a day.
-- A PID's `start` sets only its integral, so taking over from manual control with the actuator's position bumps the output unless the error is 0. The first scan adds kp × error, and that scan's ki × error × time. With kp 6, ki 0.1, a start of 40 and an error of 5, a first scan of 100 ms gives 70.05. To avoid that, pass the position minus kp × error, which works if that's within the integral's clamp.
-- To retune a PID, make a new one with `start: pid.integral()`. That keeps the integral, within the new clamp, but it can bump the output too. In the first scan, the output jumps by the change in kp times the error, and the derivative starts again from 0. Until that scan, `output()` has only the integral.
+- A PID's `start` sets only its integral, and the first scan adds kp × error to that. To take over from an actuator's position, use a manual scan.
 - A rate limiter rounds each scan's move down to a whole step, so that it never exceeds its limit. A ramp therefore lags by up to a step for each scan, and at a 1 ms scan, a limit under 2.3e-7 a second (0.02 a day) doesn't move at all.
 - Two mistakes in a block's configuration are checked at run time, and panic: `Limits` whose `low` is above its `high`, and a negative rate limit. If an operator enters them, use `Limits.of`, which returns none, and test the rate limit first.
 
 On one x86-64 machine, bench/main.stet took about 8 ns for a timer's or a rate limiter's update, 25 ns for an integrator's and 50 ns for a PID's. `advance` takes constant time, except that a PID runs scans one by one until its derivative has died away. That's up to two scans with no filter, and about 45 × (`filter_ms` / `elapsed_ms` + 1) with one.
 
+`advance_manual` has the same bound. `advance` also runs scans one by one while a balance fades. That's up to the fade's time left / `elapsed_ms` scans, rounded up, so at most 10,000 with the default balance time, and none if the scans take 0 ms. The two waits overlap, so only the longer one counts.
+
+## Manual control and retuning
+Any of a PID's scans can be manual. `update_manual(elapsed_ms, setpoint, measurement, position)` gives the position, clamped to the output's limits, and `advance_manual(scans, …)` runs many. There's no mode to switch: the next `update` is automatic, and carries on from that output.
+
+`retune(settings)` replaces all of the settings between two scans, and keeps the output, as far as the new limits allow. The same settings change nothing, so a panel can send them in every scan.
+
+```stet
+percent = Limits { low: Fixed(0), high: Fixed(100) }
+settings = PidSettings { kp: Fixed(6), ki: Fixed.ratio(1, 8), output_limits: percent }
+var heater = Pid(settings)
+(setpoint, temperature) = (Fixed(180), Fixed(175))
+
+// The operator holds the heater at 40%, and then hands it back.
+_ = heater.update_manual(100, setpoint, temperature, position: Fixed(40))  // 40
+_ = heater.update(1000, setpoint, temperature)  // 40.625
+
+// This adds 20 to the proportional term. The integral gives up its 10.625, and the balance is -9.375.
+heater.retune(PidSettings { ..settings, kp: Fixed(10) })
+Console.print("{heater.output()}")  // Still 40.625
+```
+
+Both hold the output by setting the integral. What doesn't fit in the integral's clamp goes into a fourth term, the *balance*, which `balance()` reads. Automatic scans fade it to 0 in a straight line over `balance_ms`, which is 10,000 unless you set it. So the output drifts, and doesn't jump. Until it's gone, a balance can hold the output at a limit after the error has turned, or keep it off one.
+
+If a valve lags behind the output, tell the PID where it really is with a manual scan of 0 ms. In a simulated flow loop with a setpoint of 40, this cuts the peak from 55.7 to under 40.2.
+
+```stet
+var pid = Pid(PidSettings { kp: Fixed(1), ki: Fixed.ratio(1, 2), output_limits: percent })
+var valve = RateLimiter(Fixed(2))  // 2% a second.
+
+// In each scan:
+output = pid.update(100, setpoint, flow)
+position = valve.update(100, output)
+if position != output { _ = pid.update_manual(0, setpoint, flow, position) }
+```
+
 ## What's proved
 For every input:
 - Each of `Fixed`'s operations and conversions gives the rounded exact answer if that fits, and otherwise the nearer bound.
 - An integrator adds exactly its rate times the elapsed time, up to its clamp, and stores nothing past it. The rate is gain × input, as a `Fixed`. A new or reset one holds exactly its clamped value, and nothing from before.
-- A PID's output and integral stay within their limits. The integral moves by ki × error × time, and stops short only at its clamp or a pinned output. It never moves toward a limit further than it takes to pin the output.
-- With a kd of 0, the default clamp and two different limits, a PID's output comes off a limit in the first scan whose proportional term points away from it.
+- A PID's output and integral stay within their limits. In an automatic scan, the integral moves by ki × error × time, and stops short only at its clamp or a pinned output. It never moves toward a limit further than it takes to pin the output.
+- With a kd of 0, the default clamp and two different limits, a PID's output comes off a limit in the first automatic scan whose proportional term points away from it, if that scan leaves no balance.
 - A PID's output is the clamped sum of its terms. The proportional term is kp × error, and the derivative is -kd × the measurement's slope. With no filter, that slope is the change per second, over a scan of any length above 0. With one, it's the mean of that and the last slope, weighted by `elapsed_ms` and `filter_ms`. It's rounded toward 0, and saturates.
 - A PID has no derivative until its measurement changes, and the setpoint never affects the derivative.
 - A new PID's output is its clamped `start`. A first scan of 0 ms adds just kp × error. With no error and a `start` that's within the limits, a first scan of any length adds nothing.
+- A manual scan gives its clamped position, and has an automatic scan's proportional term, slope and derivative. The integral takes as much of the rest as its clamp allows, and a new balance makes the terms add up to exactly the output.
+- A retune takes on every new setting, keeps the slope and the last error, and leaves the output as it was, clamped to the new limits. The integral moves into its new clamp, and then as little as it takes. The balance only changes, and its fade only starts again, if that isn't enough. The same settings change nothing.
+- After a manual scan, or any scan and any number of retunes, an automatic scan of 0 ms with the same setpoint and measurement leaves the output exactly as it is, even with saturated terms.
+- Over any automatic scans, a balance follows its straight line, rounded toward 0. It never grows or changes sign, and is gone once its time has passed.
 - A rate limiter's update never moves by more than its limit times the elapsed time, never passes its input, and otherwise moves as far as it may.
 - After its input changes, a timer switches in exactly the first scan by which its delay has passed, and `remaining_ms` counts down to that. Both start off, and an on-delay waits even if its input is on from the first scan.
 - `ms_between` gives how far a counter of the stated width has gone forward, whatever the bits above that width hold. That's the true time between two scans that are less than 2^width ms apart, however often the counter has wrapped around.
 - Over such scans, both timers switch in exactly the first one by which their delay has truly passed, even if that's many times round the counter.
 - `ms_between` never allocates, frees or panics, given a width from 1 to 32.
-- `advance` leaves each block exactly as that many updates would, and returns the same output.
-- A PID's `advance` waits at most two single scans for its derivative to die away with no filter, and 64 × (`filter_ms` / `elapsed_ms` + 2) with one.
-- No `update` or `advance` allocates, frees, panics or runs forever.
+- `advance` leaves each block exactly as that many updates would, and returns the same output. So does `advance_manual`, for manual scans.
+- A PID's `advance` and `advance_manual` wait at most two single scans for its derivative to die away with no filter, and 64 × (`filter_ms` / `elapsed_ms` + 2) with one. `advance` only waits longer for a fade, and for no more scans than cover its time left.
+- No `update`, `advance`, manual scan or `retune` allocates, frees, panics or runs forever.
 - Arithmetic never touches the heap, and nor does making, resetting or reading a block.
 
 The proofs stop at the blocks. They say nothing of whether a tuning suits your plant, of whether the width that you state is your counter's, or of how long a call takes. The compiler checks the heap rule on this package's own code, and doesn't check it again in your program, so put `claim never allocates` and `claim never frees` on your scan function, as the demo does.
@@ -96,7 +135,8 @@ The proofs stop at the blocks. They say nothing of whether a tuning suits your p
 - That the PID, with its filter, agrees with a floating-point controller over short runs, and that the loop settles a simulated oven.
 - How far the filter's rounding can take it from a steady slope.
 - That each block's `advance` is quick over billions of scans, and the tighter figure of 45 × (`filter_ms` / `elapsed_ms` + 1) single scans for a PID's.
-- How a retune bumps the output, how to avoid a takeover's bump, and that a `start` or a setting that's left out is 0.
+- That a flow loop that's told its lagging valve's position peaks under 40.2, and settles at its setpoint of 40.
+- That a `start`, a gain or a filter that's left out is 0, and the balance time 10,000 ms.
 - How a `Fixed` is printed.
 - That reversed `Limits`, a negative rate limit and a `CounterWidth(bits)` outside 1 to 32 panic. Those are checked at run time.
 - That a call of `ms_between` doesn't compile with no width, or with a literal one outside 1 to 32.
