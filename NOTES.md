@@ -1,7 +1,7 @@
 # Notes
 
 ## Open questions about the spec
-- Should `==` on two PIDs count the last error? A retune needs it, so it's now part of a PID's state, and it counts. That's the one answer that can change in a program that uses no manual scans or retunes: two PIDs whose different errors gave the same terms, as with a kp of 0, used to be equal. Leaving it out would let equal PIDs behave differently after the same retune.
+None.
 
 ## Rules that must always hold
 1. A result that's too large stops at the largest or smallest number. It never wraps around and slams an actuator the other way.
@@ -33,5 +33,6 @@
 - An output only has to leave a limit at once, or stay pinned under a steady error, when no balance is left.
 - A retune takes no time, and keeps the slope and the remembered measurement. It works out the proportional term and the derivative again from the last error and the slope, which are 0 before the first scan, and moves the integral into its new clamp.
 - If a retune's output is then the old one, clamped to the new limits, nothing more changes. Otherwise the integral moves as little as it takes, within its clamp, and drops its stored fraction if it moves. Any remainder is added to the balance, whose fade starts again over the new balance time. With no remainder, a fade goes on as it began.
+- Two PIDs whose last errors differ are unequal, even if their terms are the same.
 - Advancing by 0 scans changes nothing, and returns the current output.
 - A `Fixed` prints to nine decimal places, without trailing zeros. One that rounds to 0 has no minus sign.
