@@ -1,13 +1,14 @@
 # Notes
 
 ## Open questions about the spec
-None.
+- May a rate limiter break its limit to skip its band? Rules 4 and 13 clash when a scan's move is less than the band's width, as with 10 a second, 100 ms and 30 to 35. Rule 4 is kept, so the output ramps through the band at the full limit, and is inside it for those scans. A jump would break rule 4, and waiting at the edge would keep the drive from ever crossing.
+- Should a crossing, once begun, be finished whatever the input does? Today each scan follows its own input, as the ticket says. So with such short scans, an input that keeps turning the output round, such as 29 and 36 in turn, can keep it moving inside a band of 30 to 35.
 
 ## Rules that must always hold
 1. A result that's too large stops at the largest or smallest number. It never wraps around and slams an actuator the other way.
 2. An integrator never leaves its clamp.
 3. Nothing winds up: while an output is pinned, its integrator stores no more in that direction. A manual scan or a retune may set a PID's integral, but only as far as it takes to give the output or to stay in its clamp.
-4. In one update, a rate limiter's output never moves by more than its limit times the elapsed time.
+4. In one update, a rate limiter's output never moves by more than its limit times the elapsed time, not even to skip its band.
 5. A timer never switches early, and always switches once its delay has passed, however long the machine has run, and even if that delay is many times round the tick counter.
 6. Advancing a block over many scans leaves it just as updating it that many times would, whether a PID's scans are automatic or manual.
 7. Updating or retuning a block never allocates, frees or panics. Nothing else touches the heap either, except printing a `Fixed`.
@@ -16,6 +17,7 @@ None.
 10. Handing over or retuning never bumps a PID's output, even with saturated terms. A retune keeps it, as far as the new limits allow. After either, an automatic scan of 0 ms with the last scan's setpoint and measurement leaves it exactly as it is.
 11. A PID's balance never grows or changes sign in an automatic scan, and is gone once its time has passed.
 12. Retuning to the same settings changes nothing.
+13. A rate limiter never leaves the drive running inside its band, as far as rule 4 allows. A scan whose move can cover the band's width never ends inside it. A shorter one only does so on its way out, at the full limit.
 
 ## Other rules
 - Both timers start with their output off. With a delay of 0, they follow their input in the same scan.
@@ -34,5 +36,9 @@ None.
 - A retune takes no time, and keeps the slope and the remembered measurement. It works out the proportional term and the derivative again from the last error and the slope, which are 0 before the first scan, and moves the integral into its new clamp.
 - If a retune's output is then the old one, clamped to the new limits, nothing more changes. Otherwise the integral moves as little as it takes, within its clamp, and drops its stored fraction if it moves. Any remainder is added to the balance, whose fade starts again over the new balance time. With no remainder, a fade goes on as it began.
 - Two PIDs whose last errors differ are unequal, even if their terms are the same.
+- A rate limiter has no skip band unless it's given one. Only values strictly between its edges are inside it, so equal edges skip nothing. Reversed edges are refused.
+- For an input inside the band, the output goes to the edge that's nearer to the output, or to the low one on a tie. For any other, it goes to the input.
+- A scan that could cover the band's width, but would end inside it, stops at the near edge, so that the next one can clear it.
+- A rate limiter's start is taken as it is, even inside its band. It stays there for as long as the limit allows no move.
 - Advancing by 0 scans changes nothing, and returns the current output.
 - A `Fixed` prints to nine decimal places, without trailing zeros. One that rounds to 0 has no minus sign.
