@@ -100,6 +100,14 @@ test "limits that are the wrong way round panic" {
   }
 }
 
+test "a skip band that's the wrong way round panics" {
+  sim.allow_panics(1)
+  (low, high) = each((Fixed(35), Fixed(30)), (Fixed { raw: 1 }, Fixed.zero()))
+  expect tasks.isolated(() => {
+    RateLimiter(Fixed(10), skip_band: Limits { low, high })
+  }) fails tasks.StopReport { reason: :panic, .. }
+}
+
 test "README.md's example gives the values that it shows" {
   percent = Limits { low: Fixed(0), high: Fixed(100) }
   var ramp = RateLimiter(Fixed(2), start: Fixed(20))
@@ -125,6 +133,15 @@ test "a start, a gain or a filter that's left out is 0" {
 
   pid = Pid(PidSettings { kp: Fixed(1), output_limits: widest })
   expect pid.integral() == zero and pid.ki() == zero and pid.kd == zero and pid.filter_ms() == 0
+}
+
+test "a rate limiter's skip band can be read back, and there's none unless it's given" (
+  band: Limits,
+  start: Fixed,
+) {
+  limiter = RateLimiter(Fixed(1), start, skip_band: band)
+  expect limiter.skip_band == band and limiter.output() == start
+  expect RateLimiter(Fixed(1), start).skip_band is none
 }
 
 test "the balance time is 10 s unless it's set, and there's no balance at first" {

@@ -306,6 +306,7 @@ pub fn do_the_rest_of_a_scan(a: Fixed, b: Fixed, n: Int, delay_ms: u32, settings
   _ = (Limits.of(a, b), Limits.widest(), settings.output_limits.clamp(a))
   _ = Integrator(a, settings.output_limits, b).output()
   _ = RateLimiter(a.abs(), b).output()
+  _ = RateLimiter(a.abs(), b, settings.output_limits).skip_band
   _ = OnDelay(delay_ms).output()
   _ = CounterWidth.of(n)
 

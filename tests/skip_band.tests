@@ -1,0 +1,70 @@
+// A rate limiter's skip band.
+
+import blocks { Fixed, Limits, RateLimiter }
+
+const most_scans = u32.max_value()
+const shaky = Limits { low: Fixed(30), high: Fixed(35) }
+
+fn fan_at(start: Fixed) -> RateLimiter { RateLimiter(Fixed(10), start, skip_band: shaky) }
+
+// Runs a scan for each input, and lists the outputs.
+fn run(take limiter: RateLimiter, elapsed_ms: u32, inputs: [F64]) -> Text {
+  var outputs = List<Text>()
+  for input in inputs {
+    tenths = (input * 10.0).round().to_int() else panic("an input is finite")
+    outputs.push("{limiter.update(elapsed_ms, Fixed.ratio(tenths, 10))}")
+  }
+
+  outputs.join(" ")
+}
+
+test "for an input inside the band, it stops at the edge on its own side" {
+  expect run(fan_at(Fixed(20)), 500, [32.0; 3]) == "25 30 30"
+  expect run(fan_at(Fixed(45)), 500, [31.0; 3]) == "40 35 35"
+}
+
+test "an input that wavers inside the band doesn't throw it from side to side" {
+  expect run(fan_at(Fixed(30)), 1000, [34.5, 30.5, 35.0, 30.5, 34.5, 30.0]) == "30 30 35 35 35 30"
+}
+
+test "it carries on to an input on the far side" {
+  expect run(fan_at(Fixed(28)), 1000, [37.0, 29.0]) == "37 29"
+}
+
+test "from inside the band, it goes to the nearer edge, or the low one on a tie" {
+  expect run(fan_at(Fixed.ratio(65, 2)), 1000, [34.0]) == "30"
+  expect run(fan_at(Fixed(33)), 1000, [31.0]) == "35"
+}
+
+test "it leaves a start inside the band no faster than its limit" {
+  expect run(fan_at(Fixed(32)), 50, [32.0; 5]) == "31.5 31 30.5 30 30"
+  expect run(fan_at(Fixed(32)), 0, [40.0]) == "32"
+  expect run(RateLimiter(Fixed(0), Fixed(32), shaky), 1000, [40.0]) == "32"
+}
+
+test "scans that are too short to clear the band ramp through it at the limit" {
+  expect run(fan_at(Fixed(29)), 200, [38.0; 5]) == "31 33 35 37 38"
+  expect run(fan_at(Fixed(35)), 100, [30.0; 6]) == "34 33 32 31 30 30"
+}
+
+test "if the input falls inside the band during a crossing, it goes to the nearer edge" {
+  expect run(fan_at(Fixed(30)), 100, [40.0, 40.0, 34.0, 34.0, 34.0]) == "31 32 31 30 30"
+  expect run(fan_at(Fixed(30)), 100, [40.0, 40.0, 40.0, 31.0, 31.0, 31.0]) == "31 32 33 34 35 35"
+}
+
+test "equal edges skip nothing" {
+  band: Limits? = each(some(Limits { low: Fixed(32), high: Fixed(32) }), none)
+  expect run(RateLimiter(Fixed(10), Fixed(20), band), 600, [32.0; 2]) == "26 32"
+}
+
+test "the nearer edge of the widest band is found exactly" {
+  var from_zero = RateLimiter(Fixed.max_value(), Fixed(0), Limits.widest())
+  expect from_zero.update(2000, Fixed(-1)) == Fixed.max_value()
+  var from_below = RateLimiter(Fixed.max_value(), Fixed(-1), Limits.widest())
+  expect from_below.update(2000, Fixed(1)) == Fixed.min_value()
+}
+
+test "it advances to an edge over the most scans at once" {
+  var limiter = RateLimiter(Fixed(10), skip_band: Limits { low: Fixed(-35), high: Fixed(-30) })
+  expect limiter.advance(most_scans, 1, Fixed(-32)) == Fixed(-30)
+}
