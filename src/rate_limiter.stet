@@ -31,6 +31,7 @@ pub fn RateLimiter.output(self) -> Fixed { @value }
 pub fn RateLimiter.update(edit self, elapsed_ms: u32, input: Fixed) -> Fixed {
   spec before = old @value.raw
   spec goal = (old self).goal(input)
+  spec can_cross = (old self).band_width() * 1000 <= (old @limit.raw) * elapsed_ms
 
   // It never moves by more than its limit times the elapsed time, not even by rounding.
   claim (result.raw - before).abs() * 1000 <= @limit.raw * elapsed_ms
@@ -38,13 +39,32 @@ pub fn RateLimiter.update(edit self, elapsed_ms: u32, input: Fixed) -> Fixed {
   // It never moves away from its goal, or past it.
   claim min(before, goal) <= result.raw <= max(before, goal)
 
-  // It only stops short of its goal if one more step would break the limit.
-  claim result.raw == goal or ((result.raw - before).abs() + 1) * 1000 > @limit.raw * elapsed_ms
+  // It never ends inside a band that the limit lets it cross in one scan.
+  claim if can_cross { not @skips(result) }
+
+  // It only stops short of its goal if one more step would break the limit, or at the edge of such
+  // a band, if it couldn't have reached the other edge.
+  claim result.raw == goal
+    or ((result.raw - before).abs() + 1) * 1000 > @limit.raw * elapsed_ms
+    or (can_cross
+      and @skip_band is some(band)
+      and result.raw == (if before < goal { band.low.raw } else { band.high.raw })
+      and ((result.raw - before).abs() + @band_width()) * 1000 > @limit.raw * elapsed_ms)
   claim @limit == old @limit and @skip_band == old @skip_band and result == @output()
   claim never allocates
   claim never frees
 
-  @value = move_toward(@value, @target(input), @steps_allowed(elapsed_ms))
+  steps = @steps_allowed(elapsed_ms)
+  next = move_toward(@value, @target(input), steps)
+
+  // If a scan like this one can cross the band from its edge, it stops there and stays out. A
+  // shorter one has to ramp through, since a jump would break the limit.
+  @value = if @skip_band is some(band) and is_inside(band, next) and steps >= width(band) {
+    nearer_edge(band, @value)
+  } else {
+    next
+  }
+
   @value
 }
 
@@ -56,14 +76,27 @@ pub fn RateLimiter.advance(edit self, scans: u32, elapsed_ms: u32, input: Fixed)
 
   steps = @steps_allowed(elapsed_ms)
   target = @target(input)
-  prove every i in 0..Int(scans) + 1 {
-    RateLimiter.scan_by_scan.after(i).self.limit == @limit
-      and RateLimiter.scan_by_scan.after(i).self.skip_band == @skip_band
-      and RateLimiter.scan_by_scan.after(i).self.value.raw
-        == max(@value.raw - i * steps, min(target.raw, @value.raw + i * steps))
+  var done = 0
+
+  // Only the first scan that could pass the nearer edge may stop there, so that one is run singly.
+  if @skip_band is some(band) and steps >= width(band) > 0 {
+    approach = (i128(nearer_edge(band, @value).raw) - @value.raw).abs() / steps
+    prove every i in 0..min(approach, scans) + 1 {
+      RateLimiter.scan_by_scan.after(i).self.has_ramped_from(self, target, i * steps)
+    }
+
+    if approach < scans {
+      @value = move_toward(@value, target, steps * approach)
+      _ = @update(elapsed_ms, input)
+      done = Int(approach) + 1
+    }
   }
 
-  @value = move_toward(@value, target, steps * scans)
+  prove every i in done..Int(scans) + 1 {
+    RateLimiter.scan_by_scan.after(i).self.has_ramped_from(self, target, (i - done) * steps)
+  }
+
+  @value = move_toward(@value, target, steps * (scans - done))
   @value
 }
 
@@ -75,8 +108,11 @@ fn RateLimiter.scan_by_scan(edit self, scans: u32, elapsed_ms: u32, input: Fixed
 // Moving toward an edge only makes it the nearer one by more, so identical scans share a target.
 inline fn RateLimiter.target(self, input: Fixed) -> Fixed {
   band = @skip_band else return input
-  if band.low < input < band.high { nearer_edge(band, @value) } else { input }
+  if is_inside(band, input) { nearer_edge(band, @value) } else { input }
 }
+
+inline fn is_inside(band: Limits, value: Fixed) -> Bool { band.low < value < band.high }
+inline fn width(band: Limits) -> i128 { i128(band.high.raw) - band.low.raw }
 
 inline fn nearer_edge(band: Limits, value: Fixed) -> Fixed {
   if i128(value.raw) - band.low.raw <= i128(band.high.raw) - value.raw {
@@ -103,6 +139,11 @@ pub spec fn RateLimiter.skips(self, value: Fixed) -> Bool {
   @skip_band is some(band) and band.low.raw < value.raw < band.high.raw
 }
 
+// In steps.
+pub spec fn RateLimiter.band_width(self) -> Int {
+  if @skip_band is some(band) { band.high.raw - band.low.raw } else { 0 }
+}
+
 // Where the output should go, in steps. That's the input, unless it's inside the band. Then it's
 // the edge that's nearer to the output, or the low one on a tie.
 pub spec fn RateLimiter.goal(self, input: Fixed) -> Int {
@@ -110,4 +151,11 @@ pub spec fn RateLimiter.goal(self, input: Fixed) -> Int {
   if not @skips(input) { return input.raw }
   is_high_nearer = (band.high.raw - @value.raw).abs() < (band.low.raw - @value.raw).abs()
   if is_high_nearer { band.high.raw } else { band.low.raw }
+}
+
+// Only the output has changed, and it has gone this many steps toward the target, or reached it.
+spec fn RateLimiter.has_ramped_from(self, start: RateLimiter, target: Fixed, steps: Int) -> Bool {
+  @limit == start.limit
+    and @skip_band == start.skip_band
+    and @value.raw == max(start.value.raw - steps, min(target.raw, start.value.raw + steps))
 }

@@ -42,6 +42,12 @@ test "it leaves a start inside the band no faster than its limit" {
   expect run(RateLimiter(Fixed(0), Fixed(32), shaky), 1000, [40.0]) == "32"
 }
 
+test "scans that are long enough to clear the band stop at its edge, and never inside it" {
+  expect run(fan_at(Fixed(22)), 1000, [50.0; 3]) == "30 40 50"
+  expect run(fan_at(Fixed(37)), 500, [20.0; 4]) == "35 30 25 20"
+  expect run(fan_at(Fixed(25)), 1000, [50.0; 2]) == "35 45"
+}
+
 test "scans that are too short to clear the band ramp through it at the limit" {
   expect run(fan_at(Fixed(29)), 200, [38.0; 5]) == "31 33 35 37 38"
   expect run(fan_at(Fixed(35)), 100, [30.0; 6]) == "34 33 32 31 30 30"
@@ -67,4 +73,55 @@ test "the nearer edge of the widest band is found exactly" {
 test "it advances to an edge over the most scans at once" {
   var limiter = RateLimiter(Fixed(10), skip_band: Limits { low: Fixed(-35), high: Fixed(-30) })
   expect limiter.advance(most_scans, 1, Fixed(-32)) == Fixed(-30)
+}
+
+test "it advances across the band, with a stop at its edge, over the most scans at once" {
+  sign = each(1, -1)
+  (near, far) = (Fixed { raw: sign * 3_000_000_001 }, Fixed { raw: sign * 3_000_000_004 })
+  band = Limits { low: min(near, far), high: max(near, far) }
+
+  // Each scan moves 3 steps, except the one that stops at the edge, which moves 1.
+  var limiter = RateLimiter(Fixed { raw: 3000 }, skip_band: band)
+  expect limiter.advance(most_scans, 1, Fixed(sign * 100)).raw == sign * (Int(most_scans) * 3 - 2)
+}
+
+// The ticket's rules, a step at a time. It goes as far toward its goal as the limit allows, except
+// to a place inside a band that one scan can cross.
+fn model_scan(output: Int, input: Int, steps: Int, low: Int, high: Int) -> Int {
+  goal = if input <= low or input >= high {
+    input
+  } else if (output - low).abs() <= (output - high).abs() {
+    low
+  } else {
+    high
+  }
+
+  var at = output, furthest = output
+  for _ in 0..steps {
+    at += (goal - at).sign()
+    if at <= low or at >= high or steps < high - low { furthest = at }
+  }
+
+  furthest
+}
+
+test "updating and advancing both match a plain model, for every small band, start and input" {
+  for high in 0..=5 {
+    band = Limits { low: Fixed { raw: 0 }, high: Fixed { raw: high } }
+    for steps in 0..=7 {
+      for start in -9..=14 {
+        for input in -9..=14 {
+          first = RateLimiter(Fixed { raw: 1000 }, Fixed { raw: start }, band)
+          var single = copy first, expected = start
+          for scans in 0..=6 {
+            var many = copy first
+            expect many.advance(u32(scans), u32(steps), Fixed { raw: input }).raw == expected
+            expect many == single
+            expected = model_scan(expected, input, steps, 0, high)
+            expect single.update(u32(steps), Fixed { raw: input }).raw == expected
+          }
+        }
+      }
+    }
+  }
 }
