@@ -294,6 +294,91 @@ pub fn vary_setpoint(pid: Pid, setpoint: Fixed, scans: [(u32, Fixed, Fixed)]) ->
   steady.derivative == varied.derivative
 }
 
+// The whole steps that a rate limit allows in a scan.
+spec fn allowance(limit: Fixed, elapsed_ms: u32) -> Int { limit.raw * elapsed_ms / 1000 }
+
+// Whatever the input is, holding it never keeps the drive inside its band for as long as the limit
+// takes to cross it. Returns the steps that were allowed in the scans that began and ended inside.
+pub fn time_in_band(
+  edit limiter: RateLimiter,
+  band: Limits,
+  input: Fixed,
+  scans_ms: [u32],
+) -> i128 {
+  spec start = (old limiter).output().raw
+  spec goal = (old limiter).goal(input)
+
+  require limiter.skip_band == band and band.low < band.high
+  claim result < band.high.raw - band.low.raw
+
+  var steps_inside: i128 = 0
+  for elapsed_ms in scans_ms {
+    invariant limiter.skip_band == band and limiter.goal(input) == goal
+    invariant min(start, goal) <= limiter.output().raw <= max(start, goal)
+    invariant 0 <= steps_inside < band.high.raw - band.low.raw
+    invariant steps_inside
+      <= if start < goal {
+        max(limiter.output().raw - band.low.raw, 0)
+      } else {
+        max(band.high.raw - limiter.output().raw, 0)
+      }
+
+    was_inside = band.low < limiter.output() < band.high
+    output = limiter.update(elapsed_ms, input)
+    if was_inside and band.low < output < band.high {
+      steps_inside += i128(limiter.limit.raw) * elapsed_ms / 1000
+    }
+  }
+
+  steps_inside
+}
+
+// A band never blocks the way. The output reaches a steady input on either side of it, and is held
+// up by no more than the limit takes to cross the band.
+pub fn ramp_past_band(edit limiter: RateLimiter, band: Limits, input: Fixed, scans_ms: [u32]) {
+  spec start = (old limiter).output().raw
+  spec limit = old limiter.limit
+  spec width = band.high.raw - band.low.raw
+
+  require limiter.skip_band == band and (input <= band.low or input >= band.high)
+  claim if scans_ms.sum(ms => allowance(limit, ms)) >= (input.raw - start).abs() + width {
+    limiter.output() == input
+  }
+
+  for at, elapsed_ms in scans_ms {
+    invariant limiter.skip_band == band and limiter.limit == limit
+    invariant min(start, input.raw) <= limiter.output().raw <= max(start, input.raw)
+    invariant limiter.output() == input
+      or scans_ms[..at].sum(ms => allowance(limit, ms)) - (limiter.output().raw - start).abs()
+        <= if (start < input.raw and limiter.output() < band.low)
+            or (start > input.raw and limiter.output() > band.high) {
+              0
+            } else {
+              width
+            }
+
+    _ = limiter.update(elapsed_ms, input)
+  }
+}
+
+// However an input wavers inside the band, an output that's outside it stays on its own side.
+pub fn waver_in_band(edit limiter: RateLimiter, band: Limits, scans: [(u32, Fixed)]) {
+  spec start = (old limiter).output()
+
+  require limiter.skip_band == band
+  proved require every scan in scans { band.low < scan.1 < band.high }
+  claim if start <= band.low { start <= limiter.output() <= band.low }
+  claim if start >= band.high { start >= limiter.output() >= band.high }
+
+  for (elapsed_ms, input) in scans {
+    invariant limiter.skip_band == band
+    invariant if start <= band.low { start <= limiter.output() <= band.low }
+    invariant if start >= band.high { start >= limiter.output() >= band.high }
+
+    _ = limiter.update(elapsed_ms, input)
+  }
+}
+
 // A scan also does arithmetic, reads its blocks and may replace one.
 // None of that touches the heap either. Add any new `pub fn` here, unless it has these claims
 // itself.
