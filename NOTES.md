@@ -36,9 +36,5 @@
 - A retune takes no time, and keeps the slope and the remembered measurement. It works out the proportional term and the derivative again from the last error and the slope, which are 0 before the first scan, and moves the integral into its new clamp.
 - If a retune's output is then the old one, clamped to the new limits, nothing more changes. Otherwise the integral moves as little as it takes, within its clamp, and drops its stored fraction if it moves. Any remainder is added to the balance, whose fade starts again over the new balance time. With no remainder, a fade goes on as it began.
 - Two PIDs whose last errors differ are unequal, even if their terms are the same.
-- A rate limiter has no skip band unless it's given one. Only values strictly between its edges are inside it, so equal edges skip nothing. Reversed edges are refused.
-- For an input inside the band, the output goes to the edge that's nearer to the output, or to the low one on a tie. For any other, it goes to the input.
-- A scan that could cover the band's width, but would end inside it, stops at the near edge, so that the next one can clear it.
-- A rate limiter's start is taken as it is, even inside its band. It stays there for as long as the limit allows no move.
 - Advancing by 0 scans changes nothing, and returns the current output.
 - A `Fixed` prints to nine decimal places, without trailing zeros. One that rounds to 0 has no minus sign.

@@ -57,7 +57,7 @@ Each block has `update(elapsed_ms, …)`, which runs a scan and returns the outp
 | `OnDelay(delay_ms)` | a Bool | On once the input has been on for the delay. |
 | `OffDelay(delay_ms)` | a Bool | On with the input, and until it has been off for the delay. |
 | `Integrator(gain, limits, start)` | a Fixed | The sum of gain × input × seconds, kept within its limits. `reset(value)` sets it. |
-| `RateLimiter(limit, start)` | a Fixed | Follows the input, by at most `limit` a second. |
+| `RateLimiter(limit, start, skip_band)` | a Fixed | Follows the input, by at most `limit` a second, and doesn't rest inside any skip band (see below). |
 | `Pid(settings, start)` | a setpoint and a measurement | kp × error + the integral of ki × error - kd × the measurement's slope + any balance (see below), kept within `output_limits`. |
 
 - `start` is optional, and is 0 by default. For a PID it's the integral's first value, and is clamped. So with limits of 20 to 100 the integral starts at 20, and with a ki of 0 it stays there. For no such offset, set `integral_limits` to include 0.
@@ -106,6 +106,27 @@ position = valve.update(100, output)
 if position != output { _ = pid.update_manual(0, setpoint, flow, position) }
 ```
 
+## Skipping a band of speeds
+If a fan or a pump shakes over a band of speeds, give its rate limiter that band as `Limits`. The `skip_band` field reads it back, and is none unless you give one. Only values strictly between the edges are inside it.
+
+```stet
+shaky = Limits { low: Fixed(30), high: Fixed(35) }  // Hz.
+var fan = RateLimiter(Fixed(10), start: Fixed(20), skip_band: shaky)  // 10 Hz a second.
+
+_ = fan.advance(3, 500, Fixed(32))  // 30, the edge that's nearer to the output.
+_ = fan.update(1000, Fixed(37))  // 37
+_ = fan.update(1000, Fixed(32))  // 35, which is now the nearer edge.
+_ = fan.update(100, Fixed(20))  // 34, since this scan is too short to clear the band.
+_ = fan.advance(4, 100, Fixed(20))  // 30
+```
+
+For an input inside the band, the output goes to the edge that's nearer to the output, or to the low one on a tie. For an input on the far side, it crosses the band, but **never faster than its limit**:
+- If limit × elapsed time covers the band's width, the scan never ends inside the band. Where it would, it stops at the near edge, and the next such scan crosses it whole. For this fan, that takes scans of 500 ms or more.
+- Shorter scans ramp through the band at the full limit, so this fan is inside it for about half a second. Each scan follows its own input, so one that keeps turning the output round, such as 29 and 36 in turn, can keep it moving inside the band. Filter such an input.
+- A `start` is taken as it is. If it's inside the band, the output leaves at the full limit, so it stays there if that allows no move.
+
+**A PID that's told the limiter's position, as for the lagging valve above, can get stuck at an edge.** When its output enters the band, the limiter holds the edge, and the manual scan puts the PID back there. Unless its output changes enough in a scan to get beyond the band, it never crosses. To avoid that, leave out the manual scan while the position is at an edge or inside the band. A setpoint that needs a speed inside the band can't be held either way.
+
 ## What's proved
 For every input:
 - Each of `Fixed`'s operations and conversions gives the rounded exact answer if that fits, and otherwise the nearer bound.
@@ -119,7 +140,9 @@ For every input:
 - A retune takes on every new setting, keeps the slope and the last error, and leaves the output as it was, clamped to the new limits. The integral moves into its new clamp, and then as little as it takes. The balance only changes, and its fade only starts again, if that isn't enough. The same settings change nothing.
 - After a manual scan, or any scan and any number of retunes, an automatic scan of 0 ms with the same setpoint and measurement leaves the output exactly as it is, even with saturated terms.
 - Over any automatic scans, a balance follows its straight line, rounded toward 0. It never grows or changes sign, and is gone once its time has passed.
-- A rate limiter's update never moves by more than its limit times the elapsed time, never passes its input, and otherwise moves as far as it may.
+- A rate limiter's update never moves by more than its limit times the elapsed time, with or without a skip band. It heads for its input, or for the nearer edge if that's inside the band, and never passes it. It moves as far as the limit allows, except to stop at the edge of a band that it would have ended inside.
+- A scan whose limit × elapsed time covers the band's width never ends inside the band. Under a steady input, the scans that begin and end inside it allow less than its width in all, with each one's move rounded down to a step.
+- The output reaches a steady input that's outside the band, by the time that its scans have allowed the distance plus the band's width. Inputs inside the band never take an output that's outside it past the edge on its own side.
 - After its input changes, a timer switches in exactly the first scan by which its delay has passed, and `remaining_ms` counts down to that. Both start off, and an on-delay waits even if its input is on from the first scan.
 - `ms_between` gives how far a counter of the stated width has gone forward, whatever the bits above that width hold. That's the true time between two scans that are less than 2^width ms apart, however often the counter has wrapped around.
 - Over such scans, both timers switch in exactly the first one by which their delay has truly passed, even if that's many times round the counter.
@@ -136,7 +159,8 @@ The proofs stop at the blocks. They say nothing of whether a tuning suits your p
 - How far the filter's rounding can take it from a steady slope.
 - That each block's `advance` is quick over billions of scans, and the tighter figure of 45 × (`filter_ms` / `elapsed_ms` + 1) single scans for a PID's.
 - That a flow loop that's told its lagging valve's position peaks under 40.2, and settles at its setpoint of 40.
-- That a `start`, a gain or a filter that's left out is 0, and the balance time 10,000 ms.
+- That a PID that's told its limiter's position sticks at a band's edge, and that it gets across if it isn't told from one edge to the other.
+- That a `start`, a gain or a filter that's left out is 0, a skip band none, and the balance time 10,000 ms.
 - How a `Fixed` is printed.
 - That reversed `Limits`, a negative rate limit and a `CounterWidth(bits)` outside 1 to 32 panic. Those are checked at run time.
 - That a call of `ms_between` doesn't compile with no width, or with a literal one outside 1 to 32.

@@ -1,6 +1,7 @@
 // A rate limiter's skip band.
 
-import blocks { Fixed, Limits, RateLimiter }
+import blocks { Fixed, Limits, Pid, PidSettings, RateLimiter }
+import ./oven { percent }
 
 const most_scans = u32.max_value()
 const shaky = Limits { low: Fixed(30), high: Fixed(35) }
@@ -124,4 +125,37 @@ test "updating and advancing both match a plain model, for every small band, sta
       }
     }
   }
+}
+
+test "README.md's fan gives the values that it shows" {
+  var fan = RateLimiter(Fixed(10), start: Fixed(20), skip_band: shaky)
+  expect fan.advance(3, 500, Fixed(32)) == Fixed(30)
+  expect fan.update(1000, Fixed(37)) == Fixed(37)
+  expect fan.update(1000, Fixed(32)) == Fixed(35)
+  expect fan.update(100, Fixed(20)) == Fixed(34)
+  expect fan.advance(4, 100, Fixed(20)) == Fixed(30)
+}
+
+// Returns the fan's speed after ten minutes with a setpoint of 40.
+fn run_fan_loop(tracks_in_band: Bool) -> Fixed {
+  var pid =
+    Pid(PidSettings { kp: Fixed.ratio(1, 2), ki: Fixed.ratio(1, 2), output_limits: percent })
+  var fan = fan_at(Fixed(0)), flow = Fixed(0)
+  setpoint = Fixed(40)
+  for _ in 0..6000 {
+    output = pid.update(100, setpoint, flow)
+    speed = fan.update(100, output)
+    if speed != output and (tracks_in_band or not (shaky.low <= speed <= shaky.high)) {
+      _ = pid.update_manual(0, setpoint, flow, speed)
+    }
+
+    flow = flow.plus(speed.minus(flow).divided_by(Fixed(30)))
+  }
+
+  fan.output()
+}
+
+test "a PID that's told the fan's speed sticks at an edge, unless that stops from edge to edge" {
+  expect run_fan_loop(tracks_in_band: true) == Fixed(30)
+  expect run_fan_loop(tracks_in_band: false).to_int(100) == 4000
 }
