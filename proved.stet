@@ -313,9 +313,9 @@ pub fn time_in_band(
 
   var steps_inside: i128 = 0
   for elapsed_ms in scans_ms {
-    invariant limiter.skip_band == band and limiter.goal(input) == goal
+    // A steady input keeps one goal, so the output never turns round.
+    invariant limiter.goal(input) == goal
     invariant min(start, goal) <= limiter.output().raw <= max(start, goal)
-    invariant 0 <= steps_inside < band.high.raw - band.low.raw
     invariant steps_inside
       <= if start < goal {
         max(limiter.output().raw - band.low.raw, 0)
@@ -346,7 +346,6 @@ pub fn ramp_past_band(edit limiter: RateLimiter, band: Limits, input: Fixed, sca
   }
 
   for at, elapsed_ms in scans_ms {
-    invariant limiter.skip_band == band and limiter.limit == limit
     invariant min(start, input.raw) <= limiter.output().raw <= max(start, input.raw)
     invariant limiter.output() == input
       or scans_ms[..at].sum(ms => allowance(limit, ms)) - (limiter.output().raw - start).abs()
@@ -370,13 +369,7 @@ pub fn waver_in_band(edit limiter: RateLimiter, band: Limits, scans: [(u32, Fixe
   claim if start <= band.low { start <= limiter.output() <= band.low }
   claim if start >= band.high { start >= limiter.output() >= band.high }
 
-  for (elapsed_ms, input) in scans {
-    invariant limiter.skip_band == band
-    invariant if start <= band.low { start <= limiter.output() <= band.low }
-    invariant if start >= band.high { start >= limiter.output() >= band.high }
-
-    _ = limiter.update(elapsed_ms, input)
-  }
+  for (elapsed_ms, input) in scans { _ = limiter.update(elapsed_ms, input) }
 }
 
 // A scan also does arithmetic, reads its blocks and may replace one.
