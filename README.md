@@ -128,27 +128,41 @@ For an input inside the band, the output goes to the edge that's nearer to the o
 **A PID that's told the limiter's position, as for the lagging valve above, can get stuck at an edge.** When its output enters the band, the limiter holds the edge, and the manual scan puts the PID back there. Unless its output changes enough in a scan to get beyond the band, it never crosses. To avoid that, leave out the manual scan while the position is at an edge or inside the band. A setpoint that needs a speed inside the band can't be held either way.
 
 ## What's proved
-For every input:
+These hold for every input. In them, an error, a slope or a product such as kp × error is a `Fixed`, so it's rounded and can saturate. Nothing proves that a PID pushes the right way once one does (see Scaling).
+
+Arithmetic and integrators:
 - Each of `Fixed`'s operations and conversions gives the rounded exact answer if that fits, and otherwise the nearer bound.
-- An integrator adds exactly its rate times the elapsed time, up to its clamp, and stores nothing past it. The rate is gain × input, as a `Fixed`. A new or reset one holds exactly its clamped value, and nothing from before.
+- An integrator adds gain × input for exactly the elapsed time, up to its clamp, and stores nothing past it. A new or reset one holds exactly its clamped value, and nothing from before.
+
+PIDs:
 - A PID's output and integral stay within their limits. In an automatic scan, the integral moves by ki × error × time, and stops short only at its clamp or a pinned output. It never moves toward a limit further than it takes to pin the output.
-- With a kd of 0, the default clamp and two different limits, a PID's output comes off a limit in the first automatic scan whose proportional term points away from it, if that scan leaves no balance.
-- A PID's output is the clamped sum of its terms. The proportional term is kp × error, and the derivative is -kd × the measurement's slope. With no filter, that slope is the change per second, over a scan of any length above 0. With one, it's the mean of that and the last slope, weighted by `elapsed_ms` and `filter_ms`. It's rounded toward 0, and saturates.
+- A pinned output comes off its limit in the first automatic scan whose proportional term points away from it. That's proved only with a kd of 0, no balance left, the default `integral_limits` and output limits that differ.
+- A PID's output is the clamped sum of its terms. The proportional term is kp × error, and the derivative is -kd × the measurement's slope. With no filter, that slope is the change per second, over a scan of any length above 0. With one, it's the mean of that and the last slope, weighted by `elapsed_ms` and `filter_ms`. It's rounded toward 0.
 - A PID has no derivative until its measurement changes, and the setpoint never affects the derivative.
 - A new PID's output is its clamped `start`. A first scan of 0 ms adds just kp × error. With no error and a `start` that's within the limits, a first scan of any length adds nothing.
 - A manual scan gives its clamped position, and has an automatic scan's proportional term, slope and derivative. The integral takes as much of the rest as its clamp allows, and a new balance makes the terms add up to exactly the output.
 - A retune takes on every new setting, keeps the slope and the last error, and leaves the output as it was, clamped to the new limits. The integral moves into its new clamp, and then as little as it takes. The balance only changes, and its fade only starts again, if that isn't enough. The same settings change nothing.
 - After a manual scan, or any scan and any number of retunes, an automatic scan of 0 ms with the same setpoint and measurement leaves the output exactly as it is, even with saturated terms.
-- Over any automatic scans, a balance follows its straight line, rounded toward 0. It never grows or changes sign, and is gone once its time has passed.
-- A rate limiter's update never moves by more than its limit times the elapsed time, with or without a skip band. It heads for its input, or for the nearer edge if that's inside the band, and never passes it. It moves as far as the limit allows, except to stop at the edge of a band that it would have ended inside.
-- A scan whose limit × elapsed time covers the band's width never ends inside the band. Under a steady input, the scans that begin and end inside it allow less than its width in all, with each one's move rounded down to a step.
-- The output reaches a steady input that's outside the band, by the time that its scans have allowed the distance plus the band's width. Inputs inside the band never take an output that's outside it past the edge on its own side.
-- After its input changes, a timer switches in exactly the first scan by which its delay has passed, and `remaining_ms` counts down to that. Both start off, and an on-delay waits even if its input is on from the first scan.
+- Over any automatic scans, a balance follows its straight line, rounded toward 0. It never grows or changes sign, and is gone once its time has passed. A manual scan or a retune can start a new one.
+
+Rate limiters:
+- An update never moves the output by more than its limit times the elapsed time, with or without a skip band.
+- The output heads for the input, and never passes it. For an input inside the band, it heads for the edge that's nearer to the output. It moves as far as the limit allows, rounded down to a step, except to stop at the edge of a band that it would have ended inside.
+- A scan whose limit × elapsed time covers the band's width never ends inside the band.
+- Under a steady input, the output only passes through the band, and reaches the input if that's outside it. To within a scan, neither its time inside nor the delay that the band causes is longer than a ramp across the band. But a limit that allows no move in a scan leaves the output where it is.
+- Inputs inside the band never take an output that's outside it past the edge on its own side.
+
+**If scans are too short to cover the band and the input changes, it isn't proved that the drive ever leaves the band.** A PID or a noisy input can keep it inside, as REVIEWS.md shows.
+
+Timers:
+- An on-delay turns on, and an off-delay turns off, in exactly the first scan by which its delay has passed, and `remaining_ms` counts down to that. The delay counts from the scan that first sees the input change. Both start off, and an on-delay waits even if its input is on from the first scan.
 - `ms_between` gives how far a counter of the stated width has gone forward, whatever the bits above that width hold. That's the true time between two scans that are less than 2^width ms apart, however often the counter has wrapped around.
-- Over such scans, both timers switch in exactly the first one by which their delay has truly passed, even if that's many times round the counter.
+- Over such scans, both timers keep true time, even if their delay is many times round the counter.
 - `ms_between` never allocates, frees or panics, given a width from 1 to 32.
+
+Every block:
 - `advance` leaves each block exactly as that many updates would, and returns the same output. So does `advance_manual`, for manual scans.
-- A PID's `advance` and `advance_manual` wait at most two single scans for its derivative to die away with no filter, and 64 × (`filter_ms` / `elapsed_ms` + 2) with one. `advance` only waits longer for a fade, and for no more scans than cover its time left.
+- A PID's `advance` and `advance_manual` run at most two scans one by one with no filter, and 64 × (`filter_ms` / `elapsed_ms` + 2) with one. `advance` may run more while a balance fades, but only until the fade ends.
 - No `update`, `advance`, manual scan or `retune` allocates, frees, panics or runs forever.
 - Arithmetic never touches the heap, and nor does making, resetting or reading a block.
 
