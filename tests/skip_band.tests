@@ -159,3 +159,56 @@ test "a PID that's told the fan's speed sticks at an edge, unless that stops fro
   expect run_fan_loop(tracks_in_band: true) == Fixed(30)
   expect run_fan_loop(tracks_in_band: false).to_int(100) == 4000
 }
+
+test "an input that wavers at the far edge doesn't keep it inside the band" {
+  inputs = [35.1, 34.9, 35.1, 34.9, 35.1, 34.9, 35.1, 34.9]
+  expect run(fan_at(Fixed(30)), 100, inputs) == "31 32 33 34 35 35 35.1 35"
+}
+
+test "it finishes a crossing before it goes back" {
+  inputs = [40.0, 40.0, 20.0, 20.0, 20.0, 20.0, 20.0]
+  expect run(fan_at(Fixed(30)), 100, inputs) == "31 32 33 34 35 34 33"
+}
+
+test "from a start inside the band, the first move sets the way out" {
+  var fan = fan_at(Fixed(32))
+  expect fan.update(0, Fixed(40)) == Fixed(32)
+  expect run(fan, 100, [29.0, 36.0, 36.0, 36.0]) == "31 30 31 32"
+}
+
+fn fan_on_its_way_up() -> RateLimiter {
+  var fan = fan_at(Fixed(30))
+  expect fan.update(100, Fixed(40)) == Fixed(31)
+  fan
+}
+
+test "a crossing stops at the edge ahead, unless the input lies beyond that" {
+  expect run(fan_on_its_way_up(), 1000, [20.0; 2]) == "35 25"
+  expect run(fan_on_its_way_up(), 1000, [40.0]) == "40"
+}
+
+test "it finishes a crossing over the most scans at once" {
+  (input, expected) = each((Fixed.ratio(61, 2), Fixed(35)), (Fixed(20), Fixed(20)))
+  var fan = fan_on_its_way_up()
+  expect fan.advance(most_scans, 1, input) == expected
+}
+
+test "a PID that needs a speed inside the band can't hold the fan there" {
+  tracks_fan = each(true, false)
+  var pid = Pid(PidSettings { kp: Fixed(2), ki: Fixed.ratio(1, 2), output_limits: percent })
+  var fan = RateLimiter(Fixed(2), skip_band: shaky), flow = Fixed(0), in_a_row = 0, longest = 0
+  setpoint = Fixed(31)
+  for _ in 0..36_000 {
+    output = pid.update(100, setpoint, flow)
+    speed = fan.update(100, output)
+    if tracks_fan and speed != output and not (shaky.low <= speed <= shaky.high) {
+      _ = pid.update_manual(0, setpoint, flow, speed)
+    }
+
+    flow = flow.plus(speed.minus(flow).divided_by(Fixed(30)))
+    in_a_row = if shaky.low < speed < shaky.high { in_a_row + 1 } else { 0 }
+    longest = max(longest, in_a_row)
+  }
+
+  expect longest == 25
+}
