@@ -297,6 +297,46 @@ pub fn vary_setpoint(pid: Pid, setpoint: Fixed, scans: [(u32, Fixed, Fixed)]) ->
 // The whole steps that a rate limit allows in a scan.
 spec fn allowance(limit: Fixed, elapsed_ms: u32) -> Int { limit.raw * elapsed_ms / 1000 }
 
+// Whatever the inputs, a drive never turns round inside its band. Returns whether it did.
+pub fn turns_in_band(edit limiter: RateLimiter, band: Limits, scans: [(u32, Fixed)]) -> Bool {
+  require limiter.skip_band == band
+  claim not result
+
+  var has_risen = false, has_fallen = false
+  for (elapsed_ms, input) in scans {
+    before = limiter.output()
+    output = limiter.update(elapsed_ms, input)
+    if output > before { has_risen = true }
+    if output < before { has_fallen = true }
+    if has_risen and has_fallen { return true }
+
+    // It's free to go either way from an edge, or beyond one.
+    if not (band.low < output < band.high) { (has_risen, has_fallen) = (false, false) }
+  }
+
+  false
+}
+
+// Whatever the inputs, a drive never stays inside its band for as long as the limit takes to cross
+// it. Returns the steps that were allowed in the last run of scans that began and ended inside.
+pub fn stay_in_band(edit limiter: RateLimiter, band: Limits, scans: [(u32, Fixed)]) -> i128 {
+  require limiter.skip_band == band and band.low < band.high
+  claim result < band.high.raw - band.low.raw
+
+  var steps_inside: i128 = 0
+  for (elapsed_ms, input) in scans {
+    was_inside = band.low < limiter.output() < band.high
+    output = limiter.update(elapsed_ms, input)
+    if was_inside and band.low < output < band.high {
+      steps_inside += i128(limiter.limit.raw) * elapsed_ms / 1000
+    } else {
+      steps_inside = 0
+    }
+  }
+
+  steps_inside
+}
+
 // Whatever the input is, holding it never keeps the drive inside its band for as long as the limit
 // takes to cross it. Returns the steps that were allowed in the scans that began and ended inside.
 pub fn time_in_band(
