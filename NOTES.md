@@ -1,8 +1,7 @@
 # Notes
 
 ## Open questions about the spec
-- May a rate limiter break its limit to skip its band? Rules 4 and 13 clash when a scan's move is less than the band's width, as with 10 a second, 100 ms and 30 to 35. Rule 4 is kept, so the output ramps through the band at the full limit, and is inside it for those scans. A jump would break rule 4, and waiting at the edge would keep the drive from ever crossing.
-- Should a crossing, once begun, be finished whatever the input does? Today each scan follows its own input, as the ticket says. So with such short scans, an input that keeps turning the output round, such as 29 and 36 in turn, can keep it moving inside a band of 30 to 35.
+None.
 
 ## Rules that must always hold
 1. A result that's too large stops at the largest or smallest number. It never wraps around and slams an actuator the other way.
@@ -18,6 +17,7 @@
 11. A PID's balance never grows or changes sign in an automatic scan, and is gone once its time has passed.
 12. Retuning to the same settings changes nothing.
 13. A rate limiter never leaves the drive running inside its band, as far as rule 4 allows. A scan whose move can cover the band's width never ends inside it. A shorter one only does so on its way out, at the full limit.
+14. Whatever the inputs, a drive never turns round inside its band, or stays there longer than one crossing at its limit takes, to within a scan and rounding.
 
 ## Other rules
 - Both timers start with their output off. With a delay of 0, they follow their input in the same scan.
@@ -36,5 +36,6 @@
 - A retune takes no time, and keeps the slope and the remembered measurement. It works out the proportional term and the derivative again from the last error and the slope, which are 0 before the first scan, and moves the integral into its new clamp.
 - If a retune's output is then the old one, clamped to the new limits, nothing more changes. Otherwise the integral moves as little as it takes, within its clamp, and drops its stored fraction if it moves. Any remainder is added to the balance, whose fade starts again over the new balance time. With no remainder, a fade goes on as it began.
 - Two PIDs whose last errors differ are unequal, even if their terms are the same.
+- A scan that doesn't move a rate limiter's output neither begins a crossing nor ends one. Two limiters at the same place inside a band are unequal if they're crossing different ways, or if only one has begun.
 - Advancing by 0 scans changes nothing, and returns the current output.
 - A `Fixed` prints to nine decimal places, without trailing zeros. One that rounds to 0 has no minus sign.

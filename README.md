@@ -122,8 +122,11 @@ _ = fan.advance(4, 100, Fixed(20))  // 30
 
 For an input inside the band, the output goes to the edge that's nearer to the output, or to the low one on a tie. For an input on the far side, it crosses the band, but **never faster than its limit**:
 - If limit × elapsed time covers the band's width, the scan never ends inside the band. Where it would, it stops at the near edge, and the next such scan crosses it whole. For this fan, that takes scans of 500 ms or more.
-- Shorter scans ramp through the band at the full limit, so this fan is inside it for about half a second. Each scan follows its own input, so one that keeps turning the output round, such as 29 and 36 in turn, can keep it moving inside the band. Filter such an input.
-- A `start` is taken as it is. If it's inside the band, the output leaves at the full limit, so it stays there if that allows no move.
+- Shorter scans ramp through the band at the full limit, so this fan is inside it for about half a second.
+- **A crossing, once begun, is finished.** After a scan has moved the output to a place inside the band, it carries on that way at the full limit, even away from the input. It stops at the edge ahead, unless the input lies beyond that.
+- A `start` is taken as it is. If it's inside the band, the first move is toward the input, or the nearer edge for an input inside the band, and that begins a crossing. A limit that allows no move leaves it there.
+
+Finishing a crossing can delay a stop. A PID that needs a speed inside the band, or noise that spans it, crosses again and again. A band that includes 0 never lets a drive stand still.
 
 **A PID that's told the limiter's position, as for the lagging valve above, can get stuck at an edge.** When its output enters the band, the limiter holds the edge, and the manual scan puts the PID back there. Unless its output changes enough in a scan to get beyond the band, it never crosses. To avoid that, leave out the manual scan while the position is at an edge or inside the band. A setpoint that needs a speed inside the band can't be held either way.
 
@@ -147,12 +150,11 @@ PIDs:
 
 Rate limiters:
 - An update never moves the output by more than its limit times the elapsed time, with or without a skip band.
-- The output heads for the input, and never passes it. For an input inside the band, it heads for the edge that's nearer to the output. It moves as far as the limit allows, rounded down to a step, except to stop at the edge of a band that it would have ended inside.
+- The output heads for the input, and never passes it. For an input inside the band, it heads for the edge that's nearer to the output. During a crossing, it heads for the edge ahead, or for an input beyond that. It moves as far as the limit allows, rounded down to a step, except to stop at the edge of a band that it would have ended inside.
 - A scan whose limit × elapsed time covers the band's width never ends inside the band.
-- Under a steady input, the output only passes through the band, and reaches the input if that's outside it. To within a scan, neither its time inside nor the delay that the band causes is longer than a ramp across the band. But a limit that allows no move in a scan leaves the output where it is.
+- Whatever the inputs, the output never turns round inside the band, and no stay there is longer than a ramp across it, to within a scan and rounding. Scans in which the limit allows no move leave the output where it is, and don't count.
+- Once any crossing that leads away from it has ended, a steady input takes the output through the band at most once, and is reached if it's outside the band. The band delays that by no more than a ramp across it, with the same allowances.
 - Inputs inside the band never take an output that's outside it past the edge on its own side.
-
-**If scans are too short to cover the band and the input changes, it isn't proved that the drive ever leaves the band.** A PID or a noisy input can keep it inside, as REVIEWS.md shows.
 
 Timers:
 - An on-delay turns on, and an off-delay turns off, in exactly the first scan by which its delay has passed, and `remaining_ms` counts down to that. The delay counts from the scan that first sees the input change. Both start off, and an on-delay waits even if its input is on from the first scan.
@@ -174,6 +176,7 @@ The proofs stop at the blocks. They say nothing of whether a tuning suits your p
 - That each block's `advance` is quick over billions of scans, and the tighter figure of 45 × (`filter_ms` / `elapsed_ms` + 1) single scans for a PID's.
 - That a flow loop that's told its lagging valve's position peaks under 40.2, and settles at its setpoint of 40.
 - That a PID that's told its limiter's position sticks at a band's edge, and that it gets across if it isn't told from one edge to the other.
+- That a PID that needs a speed inside the band never has its fan there for more than one crossing's 25 scans in a row, over a simulated hour.
 - That a `start`, a gain or a filter that's left out is 0, a skip band none, and the balance time 10,000 ms.
 - How a `Fixed` is printed.
 - That reversed `Limits`, a negative rate limit and a `CounterWidth(bits)` outside 1 to 32 panic. Those are checked at run time.

@@ -304,6 +304,9 @@ pub fn turns_in_band(edit limiter: RateLimiter, band: Limits, scans: [(u32, Fixe
 
   var has_risen = false, has_fallen = false
   for (elapsed_ms, input) in scans {
+    invariant if has_risen { limiter.crossing_to() == band.high }
+    invariant if has_fallen { limiter.crossing_to() == band.low }
+
     before = limiter.output()
     output = limiter.update(elapsed_ms, input)
     if output > before { has_risen = true }
@@ -325,6 +328,16 @@ pub fn stay_in_band(edit limiter: RateLimiter, band: Limits, scans: [(u32, Fixed
 
   var steps_inside: i128 = 0
   for (elapsed_ms, input) in scans {
+    // It has come at least that far from the edge behind it.
+    invariant steps_inside
+      <= if limiter.crossing_to() == band.high {
+        limiter.output().raw - band.low.raw
+      } else if limiter.crossing_to() == band.low {
+        band.high.raw - limiter.output().raw
+      } else {
+        0
+      }
+
     was_inside = band.low < limiter.output() < band.high
     output = limiter.update(elapsed_ms, input)
     if was_inside and band.low < output < band.high {
@@ -337,8 +350,8 @@ pub fn stay_in_band(edit limiter: RateLimiter, band: Limits, scans: [(u32, Fixed
   steps_inside
 }
 
-// Whatever the input is, holding it never keeps the drive inside its band for as long as the limit
-// takes to cross it. Returns the steps that were allowed in the scans that began and ended inside.
+// A steady input takes the drive through its band at most once, after any crossing that leads away
+// from it. Returns the steps that were allowed in all of the scans that began and ended inside.
 pub fn time_in_band(
   edit limiter: RateLimiter,
   band: Limits,
@@ -349,6 +362,7 @@ pub fn time_in_band(
   spec goal = (old limiter).goal(input)
 
   require limiter.skip_band == band and band.low < band.high
+  proved require not limiter.is_crossing_away_from(input)
   claim result < band.high.raw - band.low.raw
 
   var steps_inside: i128 = 0
@@ -373,14 +387,15 @@ pub fn time_in_band(
   steps_inside
 }
 
-// A band never blocks the way. The output reaches a steady input on either side of it, and is held
-// up by no more than the limit takes to cross the band.
+// A band never blocks the way. After any crossing that leads away from it, the output reaches a
+// steady input on either side, and is held up by no more than the limit takes to cross the band.
 pub fn ramp_past_band(edit limiter: RateLimiter, band: Limits, input: Fixed, scans_ms: [u32]) {
   spec start = (old limiter).output().raw
   spec limit = old limiter.limit
   spec width = band.high.raw - band.low.raw
 
   require limiter.skip_band == band and (input <= band.low or input >= band.high)
+  proved require not limiter.is_crossing_away_from(input)
   claim if scans_ms.sum(ms => allowance(limit, ms)) >= (input.raw - start).abs() + width {
     limiter.output() == input
   }

@@ -10,7 +10,12 @@ pub type RateLimiter {
   // The output doesn't rest strictly between these edges.
   pub readonly skip_band: Limits?,
   value: Fixed,
+  // Once a scan has moved the output to a place inside the band, the edge that it has to leave by.
+  edge_ahead: Fixed? = none,
 } where limit.raw >= 0
+  claim if @edge_ahead is some(edge) {
+    @skip_band is some(band) and @skips(@value) and (edge == band.low or edge == band.high)
+  }
 
 RateLimiter is Equal
 
@@ -21,6 +26,7 @@ pub fn RateLimiter.new(
 ) -> RateLimiter {
   require limit.raw >= 0
   claim result.limit == limit and result.skip_band == skip_band and result.output() == start
+  claim result.edge_ahead is none
 
   RateLimiter { limit, skip_band, value: start }
 }
@@ -50,7 +56,7 @@ pub fn RateLimiter.update(edit self, elapsed_ms: u32, input: Fixed) -> Fixed {
       and @skip_band is some(band)
       and result.raw == (if before < goal { band.low.raw } else { band.high.raw })
       and ((result.raw - before).abs() + @band_width()) * 1000 > @limit.raw * elapsed_ms)
-  claim @limit == old @limit and @skip_band == old @skip_band and result == @output()
+  claim @has_moved_from(old self) and result == @output()
   claim never allocates
   claim never frees
 
@@ -59,10 +65,10 @@ pub fn RateLimiter.update(edit self, elapsed_ms: u32, input: Fixed) -> Fixed {
 
   // If a scan like this one can cross the band from its edge, it stops there and stays out. A
   // shorter one has to ramp through, since a jump would break the limit.
-  @value = if @skip_band is some(band) and is_inside(band, next) and steps >= width(band) {
-    nearer_edge(band, @value)
+  if @skip_band is some(band) and is_inside(band, next) and steps >= width(band) {
+    @move_to(nearer_edge(band, @value))
   } else {
-    next
+    @move_to(next)
   }
 
   @value
@@ -75,19 +81,19 @@ pub fn RateLimiter.advance(edit self, scans: u32, elapsed_ms: u32, input: Fixed)
   claim never frees
 
   steps = @steps_allowed(elapsed_ms)
-  target = @target(input)
-  var done = 0
+  var target = @target(input), done = 0
 
-  // Only the first scan that could pass the nearer edge may stop there, so that one is run singly.
-  if @skip_band is some(band) and steps >= width(band) > 0 {
-    approach = (i128(nearer_edge(band, @value).raw) - @value.raw).abs() / steps
+  // Only the first scan that could pass this edge may stop there, so that one is run singly.
+  if steps > 0 and @edge_to_stop_at(steps) is some(edge) {
+    approach = (i128(edge.raw) - @value.raw).abs() / steps
     prove every i in 0..min(approach, scans) + 1 {
       RateLimiter.scan_by_scan.after(i).self.has_ramped_from(self, target, i * steps)
     }
 
     if approach < scans {
-      @value = move_toward(@value, target, steps * approach)
+      @move_to(move_toward(@value, target, steps * approach))
       _ = @update(elapsed_ms, input)
+      target = @target(input)
       done = Int(approach) + 1
     }
   }
@@ -96,7 +102,7 @@ pub fn RateLimiter.advance(edit self, scans: u32, elapsed_ms: u32, input: Fixed)
     RateLimiter.scan_by_scan.after(i).self.has_ramped_from(self, target, (i - done) * steps)
   }
 
-  @value = move_toward(@value, target, steps * (scans - done))
+  @move_to(move_toward(@value, target, steps * (scans - done)))
   @value
 }
 
@@ -105,10 +111,32 @@ fn RateLimiter.scan_by_scan(edit self, scans: u32, elapsed_ms: u32, input: Fixed
   @output()
 }
 
-// Moving toward an edge only makes it the nearer one by more, so identical scans share a target.
+// Moving toward an edge only makes it the nearer one by more, so identical scans share a target,
+// unless they finish a crossing that leads away from the input.
 inline fn RateLimiter.target(self, input: Fixed) -> Fixed {
   band = @skip_band else return input
+  if @edge_ahead is some(edge) {
+    return if edge > @value { max(input, edge) } else { min(input, edge) }
+  }
+
   if is_inside(band, input) { nearer_edge(band, @value) } else { input }
+}
+
+// The one edge that can interrupt a run of identical scans. That's the end of a crossing, or else
+// the start of a band that one scan can cross whole.
+inline fn RateLimiter.edge_to_stop_at(self, steps: i128) -> Fixed? {
+  band = try @skip_band
+  if @edge_ahead is none and steps >= width(band) { nearer_edge(band, @value) } else { @edge_ahead }
+}
+
+// Sets the output. A move that ends inside the band commits it to carrying on that way.
+inline fn RateLimiter.move_to(edit self, value: Fixed) {
+  if @skip_band is some(band) and value != @value {
+    ahead = if value > @value { band.high } else { band.low }
+    @edge_ahead = if is_inside(band, value) { ahead } else { none }
+  }
+
+  @value = value
 }
 
 inline fn is_inside(band: Limits, value: Fixed) -> Bool { band.low < value < band.high }
@@ -144,18 +172,40 @@ pub spec fn RateLimiter.band_width(self) -> Int {
   if @skip_band is some(band) { band.high.raw - band.low.raw } else { 0 }
 }
 
-// Where the output should go, in steps. That's the input, unless it's inside the band. Then it's
-// the edge that's nearer to the output, or the low one on a tie.
+// The edge that a crossing is on its way to, or none if the output is free to go either way.
+pub spec fn RateLimiter.crossing_to(self) -> Fixed? { @edge_ahead }
+
+// Whether it's part of the way across the band, with the input back beyond the edge that it left.
+pub spec fn RateLimiter.is_crossing_away_from(self, input: Fixed) -> Bool {
+  @edge_ahead is some(edge) and not @skips(input) and (input < @value) != (edge < @value)
+}
+
+// Where the output should go, in steps. During a crossing, that's the edge ahead, unless the input
+// lies beyond it. Otherwise it's the input, unless that's inside the band. Then it's the edge
+// that's nearer to the output, or the low one on a tie.
 pub spec fn RateLimiter.goal(self, input: Fixed) -> Int {
   band = @skip_band else return input.raw
+  if @edge_ahead is some(edge) {
+    is_beyond = @value < edge < input or input < edge < @value
+    return if is_beyond { input.raw } else { edge.raw }
+  }
+
   if not @skips(input) { return input.raw }
   is_high_nearer = (band.high.raw - @value.raw).abs() < (band.low.raw - @value.raw).abs()
   if is_high_nearer { band.high.raw } else { band.low.raw }
 }
 
-// Only the output has changed, and it has gone this many steps toward the target, or reached it.
+// Whether it has kept its settings, and knows which way it's crossing. A scan that doesn't move the
+// output neither begins a crossing nor ends one.
+spec fn RateLimiter.has_moved_from(self, start: RateLimiter) -> Bool {
+  if @limit != start.limit or @skip_band != start.skip_band { return false }
+  if @value == start.value { return @edge_ahead == start.edge_ahead }
+  if not @skips(@value) { return @edge_ahead is none }
+  @edge_ahead is some(edge) and (edge > @value) == (@value > start.value)
+}
+
+// Whether the output has gone this many steps toward the target, or reached it.
 spec fn RateLimiter.has_ramped_from(self, start: RateLimiter, target: Fixed, steps: Int) -> Bool {
-  @limit == start.limit
-    and @skip_band == start.skip_band
+  @has_moved_from(start)
     and @value.raw == max(start.value.raw - steps, min(target.raw, start.value.raw + steps))
 }

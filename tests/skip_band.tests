@@ -1,6 +1,7 @@
 // A rate limiter's skip band.
 
 import blocks { Fixed, Limits, Pid, PidSettings, RateLimiter }
+import random
 import ./oven { percent }
 
 const most_scans = u32.max_value()
@@ -54,8 +55,8 @@ test "scans that are too short to clear the band ramp through it at the limit" {
   expect run(fan_at(Fixed(35)), 100, [30.0; 6]) == "34 33 32 31 30 30"
 }
 
-test "if the input falls inside the band during a crossing, it goes to the nearer edge" {
-  expect run(fan_at(Fixed(30)), 100, [40.0, 40.0, 34.0, 34.0, 34.0]) == "31 32 31 30 30"
+test "if the input falls inside the band during a crossing, it goes on to the edge ahead" {
+  expect run(fan_at(Fixed(30)), 100, [40.0, 40.0, 34.0, 34.0, 34.0]) == "31 32 33 34 35"
   expect run(fan_at(Fixed(30)), 100, [40.0, 40.0, 40.0, 31.0, 31.0, 31.0]) == "31 32 33 34 35 35"
 }
 
@@ -86,44 +87,75 @@ test "it advances across the band, with a stop at its edge, over the most scans 
   expect limiter.advance(most_scans, 1, Fixed(sign * 100)).raw == sign * (Int(most_scans) * 3 - 2)
 }
 
-// The ticket's rules, a step at a time. It goes as far toward its goal as the limit allows, except
-// to a place inside a band that one scan can cross.
-fn model_scan(output: Int, input: Int, steps: Int, low: Int, high: Int) -> Int {
-  goal = if input <= low or input >= high {
-    input
-  } else if (output - low).abs() <= (output - high).abs() {
-    low
-  } else {
-    high
-  }
+// The rules, a step at a time, for a band that runs from 0 to `high`. `way` is 1 or -1 while it's
+// crossing up or down, and otherwise 0.
+type Model { output: Int, high: Int, way: Int = 0 }
 
-  var at = output, furthest = output
+fn Model.is_inside(self, value: Int) -> Bool { 0 < value < @high }
+
+fn Model.goal(self, input: Int) -> Int {
+  if @way == 1 and input <= @high { return @high }
+  if @way == -1 and input >= 0 { return 0 }
+  if not @is_inside(input) { return input }
+  if @output.abs() <= (@output - @high).abs() { 0 } else { @high }
+}
+
+// It goes as far toward its goal as the limit allows, except to a place inside a band that one scan
+// can cross.
+fn Model.scan(edit self, steps: Int, input: Int) -> Int {
+  goal = @goal(input)
+  var at = @output, furthest = @output
   for _ in 0..steps {
     at += (goal - at).sign()
-    if at <= low or at >= high or steps < high - low { furthest = at }
+    if not @is_inside(at) or steps < @high { furthest = at }
   }
 
+  if furthest != @output { @way = (furthest - @output).sign() }
+  if not @is_inside(furthest) { @way = 0 }
+  @output = furthest
   furthest
+}
+
+// It moves a step in each millisecond.
+fn Model.limiter(self) -> RateLimiter {
+  band = Limits { low: Fixed { raw: 0 }, high: Fixed { raw: @high } }
+  RateLimiter(Fixed { raw: 1000 }, Fixed { raw: @output }, band)
+}
+
+// Runs identical scans on both, and compares `advance` too.
+fn compare(edit single: RateLimiter, edit model: Model, scans: Int, steps: Int, input: Int) {
+  first = copy single
+  for done in 0..=scans {
+    if done > 0 {
+      expect single.update(u32(steps), Fixed { raw: input }).raw == model.scan(steps, input)
+    }
+
+    var many = copy first
+    expect many.advance(u32(done), u32(steps), Fixed { raw: input }).raw == model.output
+    expect many == single
+  }
 }
 
 test "updating and advancing both match a plain model, for every small band, start and input" {
   for high in 0..=5 {
-    band = Limits { low: Fixed { raw: 0 }, high: Fixed { raw: high } }
     for steps in 0..=7 {
       for start in -9..=14 {
         for input in -9..=14 {
-          first = RateLimiter(Fixed { raw: 1000 }, Fixed { raw: start }, band)
-          var single = copy first, expected = start
-          for scans in 0..=6 {
-            var many = copy first
-            expect many.advance(u32(scans), u32(steps), Fixed { raw: input }).raw == expected
-            expect many == single
-            expected = model_scan(expected, input, steps, 0, high)
-            expect single.update(u32(steps), Fixed { raw: input }).raw == expected
-          }
+          var model = Model { output: start, high }, limiter = model.limiter()
+          compare(edit limiter, edit model, 7, steps, input)
         }
       }
     }
+  }
+}
+
+test "they match it while the input and the length of a scan keep changing" (seed: u64) {
+  var rng = random.new(seed)
+  var model = Model { output: rng.below(21) - 5, high: rng.below(11) }, limiter = model.limiter()
+  for _ in 0..100 {
+    steps = rng.below(if rng.below(4) == 0 { 13 } else { 4 })
+    scans = if rng.below(4) == 0 { rng.below(15) } else { 1 }
+    compare(edit limiter, edit model, scans, steps, rng.below(21) - 5)
   }
 }
 
