@@ -57,6 +57,24 @@ test "the faded balance counts in judging whether the output is pinned" {
   expect pid.balance() == Fixed(0) and pid.integral() == Fixed(10)
 }
 
+test "a heater that's held off in a hot oven stays off when it's handed back" {
+  var pid = Pid(oven)
+  expect pid.update_manual(100, Fixed(20), Fixed(180), position: Fixed(0)) == Fixed(0)
+  expect pid.integral() == Fixed(0) and pid.balance() == Fixed(0)
+  for _ in 0..600 { expect pid.update(100, Fixed(170), Fixed(180)) == Fixed(0) }
+}
+
+test "at a limit, a manual scan only moves the integral if the output needs it" {
+  var off = Pid(oven, start: Fixed(80)), full = Pid(oven, start: Fixed(40))
+  _ = off.update_manual(100, Fixed(20), Fixed(180), position: Fixed(0))
+  expect off.integral() == Fixed(80)
+  _ = off.update_manual(100, Fixed(175), Fixed(180), position: Fixed(0))
+  expect off.integral() == Fixed(30)
+
+  expect full.update_manual(100, baking, Fixed(20), position: Fixed(100)) == Fixed(100)
+  expect full.integral() == Fixed(40) and full.balance() == Fixed(0)
+}
+
 test "manual scans follow the slope, so the derivative doesn't jump afterward" {
   var pid = Pid(PidSettings { ..oven, kd: Fixed(10) })
   _ = pid.update_manual(1000, baking, Fixed(175), position: Fixed(40))
