@@ -197,6 +197,26 @@ pub fn hand_over(
   (manual, pid.update(0, setpoint, measurement))
 }
 
+// A PI heater with nothing in its integral is held off by hand, at any setpoint, and then handed
+// back. It stays off for as long as it's too hot, whatever the setpoint is by then.
+pub fn hold_off_and_hand_back(
+  edit pid: Pid,
+  manual: (u32, Fixed, Fixed),
+  scans: [(u32, Fixed, Fixed)],
+) -> Fixed {
+  require pid.kp.raw >= 0 and pid.ki().raw >= 0 and pid.kd.raw == 0
+  require pid.integral() <= pid.output_limits.low
+  proved require every scan in scans { scan.1 < scan.2 }
+  claim result == old pid.output_limits.low
+
+  var output = pid.update_manual(manual.0, manual.1, manual.2, position: pid.output_limits.low)
+  for (elapsed_ms, setpoint, measurement) in scans {
+    output = pid.update(elapsed_ms, setpoint, measurement)
+  }
+
+  output
+}
+
 // After a scan of either kind and any number of retunes, the output is just what each one's limits
 // left of it, and the next automatic scan starts from exactly there.
 pub fn retune_and_resume(

@@ -163,6 +163,15 @@ pub fn Pid.update_manual(
     == @clamp_integral(result.raw - @proportional.raw - @derivative.raw) * 1000
   claim @fader == Balance(@fader.steps, @balance_ms)
 
+  // Holding the output at a limit never stores anything that would push it off that limit.
+  claim if result == @output_limits.low {
+    @integral() <= (old self).integral() and @fader.steps <= 0
+  }
+
+  claim if result == @output_limits.high {
+    @integral() >= (old self).integral() and @fader.steps >= 0
+  }
+
   // The terms add up to exactly the output, so nothing is stored behind a pinned one.
   claim @demand() == result.raw
   claim @has_settings_of(old self)
