@@ -29,7 +29,7 @@ None.
 - A PID's first scan has no derivative, and a new setpoint never causes one.
 - A scan of 0 ms updates a PID's proportional term, but leaves a change in the measurement for the next scan's derivative.
 - A PID's error, its slope and each product saturate separately. The four terms are then added exactly, and clamped once, so two saturated terms can cancel.
-- A manual scan sets the integral as a reset does, so it drops any stored fraction. It replaces any old balance, and starts the fade again.
+- A manual scan drops the integral's stored fraction, even if it doesn't otherwise move it. It replaces any old balance with the one nearest 0 that gives the output, and starts the fade again.
 - The balance starts at 0. It's kept exactly, and saturates only when it's read. It's the amount at its fade's start × time left / balance time, rounded toward 0. A balance time of 0 acts as 1 ms.
 - An automatic scan fades the balance first, and then moves the integral.
 - An output only has to leave a limit at once, or stay pinned under a steady error, when no balance is left.

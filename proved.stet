@@ -211,6 +211,8 @@ pub fn hold_off_and_hand_back(
 
   var output = pid.update_manual(manual.0, manual.1, manual.2, position: pid.output_limits.low)
   for (elapsed_ms, setpoint, measurement) in scans {
+    invariant pid.integral() <= pid.output_limits.low and pid.exact_balance() <= 0
+
     output = pid.update(elapsed_ms, setpoint, measurement)
   }
 

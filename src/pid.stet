@@ -153,35 +153,40 @@ pub fn Pid.update_manual(
   position: Fixed,
 ) -> Fixed {
   spec error = setpoint.minus(measurement)
+  spec before = (old self).integral().raw
 
   claim result == @output() and result == @output_limits.clamp(position)
   claim @proportional == @kp.times(error) and @derivative == @kd.times(@slope.per_second).negated()
   claim @error == error and @slope.is_after_scan(old @slope, elapsed_ms, measurement)
 
-  // The integral takes all that it can, and the balance has the rest. Nothing from before is kept.
+  // The integral only moves if it must, and then as far as it takes, within its clamp. It keeps no
+  // fraction of a step.
   claim @integrator.total
-    == @clamp_integral(result.raw - @proportional.raw - @derivative.raw) * 1000
-  claim @fader == Balance(@fader.steps, @balance_ms)
+    == 1000
+      * if @clamp_output(@proportional.raw + @derivative.raw + before) == result.raw {
+        before
+      } else {
+        @clamp_integral(result.raw - @proportional.raw - @derivative.raw)
+      }
+
+  // The balance is a new one, and none that's nearer to 0 would give the output.
+  claim @fader == Balance(@fader.steps, @balance_ms) and @has_balance_nearest(0)
 
   // Holding the output at a limit never stores anything that would push it off that limit.
-  claim if result == @output_limits.low {
-    @integral() <= (old self).integral() and @fader.steps <= 0
-  }
+  claim if result == @output_limits.low { @integral().raw <= before and @fader.steps <= 0 }
 
-  claim if result == @output_limits.high {
-    @integral() >= (old self).integral() and @fader.steps >= 0
-  }
+  claim if result == @output_limits.high { @integral().raw >= before and @fader.steps >= 0 }
 
-  // The terms add up to exactly the output, so nothing is stored behind a pinned one.
-  claim @demand() == result.raw
   claim @has_settings_of(old self)
   claim never allocates
   claim never frees
 
   @measure(elapsed_ms, setpoint, measurement)
   output = @output_limits.clamp(position)
-  @integrator.reset(saturate(i128(output.raw) - @proportional.raw - @derivative.raw))
-  @start_balance(output)
+  @fader = Balance.zero()
+  needed = saturate(i128(output.raw) - @proportional.raw - @derivative.raw)
+  @integrator.reset(if @output() == output { @integral() } else { needed })
+  if @output() != output { @start_balance(output) }
   output
 }
 
@@ -294,7 +299,7 @@ pub fn Pid.advance_manual(
     _ = @update_manual(elapsed_ms, setpoint, measurement, position)
     done += 1
 
-    // A manual scan keeps nothing from the last one but the slope, so the rest would repeat this.
+    // The integral is now where these inputs need it, so the rest would repeat this scan.
     if @slope.is_settled(elapsed_ms, measurement) { break }
     proof one_scan_closer(before, @slope, elapsed_ms, measurement)
   }
@@ -426,6 +431,15 @@ pub spec fn Pid.balance_in(self, time_ms: Int) -> Int {
 
 pub spec fn Pid.has_faded_from(self, earlier: Pid, time_ms: Int) -> Bool {
   @fader.is_after(earlier.fader, time_ms)
+}
+
+// Whether no balance that's nearer to this one would give the same output.
+spec fn Pid.has_balance_nearest(self, steps: Int) -> Bool {
+  every other: Int {
+    if @clamp_output(@demand() - @fader.steps + other) == @output().raw {
+      (@fader.steps - steps).abs() <= (other - steps).abs()
+    }
+  }
 }
 
 spec fn Pid.clamp_output(self, steps: Int) -> Int {

@@ -40,6 +40,14 @@ fn Model.start_fade(edit self, amount: i128) {
   @faded_ms = 0
 }
 
+// Of all the terms that give this output when they're added to the others, the nearest to `value`.
+fn Model.nearest_to_give(self, output: Int, others: i128, value: i128) -> i128 {
+  var term = value
+  if output > @settings.output_limits.low.raw { term = max(term, output - others) }
+  if output < @settings.output_limits.high.raw { term = min(term, output - others) }
+  term
+}
+
 fn Model.measure(edit self, scan: Scan) {
   @error = scan.setpoint.minus(scan.measurement)
   if @previous is some(previous) {
@@ -65,10 +73,10 @@ fn Model.automatic(edit self, scan: Scan) {
 fn Model.manual(edit self, scan: Scan, position: Fixed) {
   @measure(scan)
   output = within(position.raw, @settings.output_limits)
-  wanted = i128(output) - @proportional().raw - @derivative().raw
-  @total = wanted * 1000
+  terms = i128(@proportional().raw) + @derivative().raw
+  @total = @nearest_to_give(output, terms, @integral()) * 1000
   @clamp_total()
-  @start_fade(wanted - @integral())
+  @start_fade(@nearest_to_give(output, terms + @integral(), 0))
 }
 
 fn Model.retune(edit self, settings: PidSettings) {
