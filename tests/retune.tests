@@ -56,6 +56,24 @@ test "a pinned output stays put, and new limits move it no further than they mus
   expect state(pid) == "45 0 -5"
 }
 
+test "undoing a retune undoes it" {
+  var pid = Pid(oven, start: Fixed(10))
+  expect pid.update(0, baking, Fixed(175)) == Fixed(40)
+  pid.retune(PidSettings { ..oven, kp: Fixed(60) })
+  expect state(pid) == "40 10 -270"
+  pid.retune(oven)
+  expect state(pid) == "40 10 0"
+  expect "{pid.update(10_000, baking, Fixed(175))}" == "46.25"
+}
+
+test "lowering the low limit while it's far too hot doesn't fill the integral" {
+  var pid = Pid(PidSettings { ..oven, output_limits: Limits { low: Fixed(1), high: Fixed(100) } })
+  expect pid.update(100, Fixed(60), Fixed(180)) == Fixed(1)
+  pid.retune(oven)
+  expect state(pid) == "1 1 720"
+  expect pid.update(100, Fixed(60), Fixed(180)) == Fixed(0)
+}
+
 test "before the first scan, there's no error or slope to work from" {
   var pid = Pid(oven, start: Fixed(40))
   clamp = Limits { low: Fixed(0), high: Fixed(10) }
