@@ -247,6 +247,20 @@ pub fn retune_and_resume(
   pid.output() == output and pid.update(0, setpoint, measurement) == output
 }
 
+// A slip of the gains, the filter or the balance time that's put right before the next scan does no
+// harm, if the output is between its limits. With no balance, it leaves no trace at all.
+pub fn undo_retune(edit pid: Pid, settings: PidSettings, slip: PidSettings) {
+  proved require pid.has_settings(settings)
+  require pid.output_limits.low < pid.output() < pid.output_limits.high
+  require slip.output_limits == settings.output_limits
+  require slip.integral_limits == settings.integral_limits
+  claim pid.integral() == (old pid).integral() and pid.exact_balance() == (old pid).exact_balance()
+  claim if (old pid).exact_balance() == 0 { pid == old pid }
+
+  pid.retune(slip)
+  pid.retune(settings)
+}
+
 // However time is cut into automatic scans, and whatever their inputs, a balance follows a straight
 // line, and is gone once its time has passed.
 pub fn wait_for_balance(edit pid: Pid, scans: [(u32, Fixed, Fixed)]) {

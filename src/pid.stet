@@ -337,6 +337,9 @@ pub fn Pid.retune(edit self, settings: PidSettings) {
   claim @slope.per_second == old @slope.per_second and @slope.previous == old @slope.previous
   claim if (old self).has_settings(settings) { self == old self }
 
+  // The integral, with its fraction of a step, only changes to fit its clamp.
+  claim @integrator.total == kept_total
+
   // If the output is right once the integral is in its new clamp, nothing more changes. Otherwise
   // the terms add up to exactly the output, and the integral takes all that it can of the change.
   claim if @clamp_output(@proportional.raw + @derivative.raw + kept_terms) == @output().raw {
