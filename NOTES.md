@@ -6,7 +6,7 @@ None.
 ## Rules that must always hold
 1. A result that's too large stops at the largest or smallest number. It never wraps around and slams an actuator the other way.
 2. An integrator never leaves its clamp.
-3. Nothing winds up: while an output is pinned, its integrator stores no more in that direction. A manual scan or a retune may set a PID's integral, but only as far as it takes to give the output or to stay in its clamp.
+3. Nothing winds up: while an output is pinned, its integrator stores no more in that direction. A manual scan may move a PID's integral, but only as far as it takes to give the output.
 4. In one update, a rate limiter's output never moves by more than its limit times the elapsed time, not even to skip its band.
 5. A timer never switches early, and always switches once its delay has passed, however long the machine has run, and even if that delay is many times round the tick counter.
 6. Advancing a block over many scans leaves it just as updating it that many times would, whether a PID's scans are automatic or manual.
@@ -18,6 +18,7 @@ None.
 12. Retuning to the same settings changes nothing.
 13. A rate limiter never leaves the drive running inside its band, as far as rule 4 allows. A scan whose move can cover the band's width never ends inside it. A shorter one only does so on its way out, at the full limit.
 14. Whatever the inputs, a drive never turns round inside its band, or stays there longer than one crossing at its limit takes, to within a scan and rounding.
+15. A retune changes the integral only to fit its clamp.
 
 ## Other rules
 - Both timers start with their output off. With a delay of 0, they follow their input in the same scan.
@@ -33,8 +34,8 @@ None.
 - The balance starts at 0. It's kept exactly, and saturates only when it's read. It's the amount at its fade's start × time left / balance time, rounded toward 0. A balance time of 0 acts as 1 ms.
 - An automatic scan fades the balance first, and then moves the integral.
 - An output only has to leave a limit at once, or stay pinned under a steady error, when no balance is left.
-- A retune takes no time, and keeps the slope and the remembered measurement. It works out the proportional term and the derivative again from the last error and the slope, which are 0 before the first scan, and moves the integral into its new clamp.
-- If a retune's output is then the old one, clamped to the new limits, nothing more changes. Otherwise the integral moves as little as it takes, within its clamp, and drops its stored fraction if it moves. Any remainder is added to the balance, whose fade starts again over the new balance time. With no remainder, a fade goes on as it began.
+- A retune takes no time, and keeps the slope and the remembered measurement. It works out the proportional term and the derivative again from the last error and the slope, which are 0 before the first scan.
+- A retune keeps the integral's stored fraction, unless the new clamp cuts it off. If it changes the balance, the fade starts again over the new balance time. Otherwise a fade goes on as it began.
 - Two PIDs whose last errors differ are unequal, even if their terms are the same.
 - A scan that doesn't move a rate limiter's output neither begins a crossing nor ends one. Two limiters at the same place inside a band are unequal if they're crossing different ways, or if only one has begun.
 - Advancing by 0 scans changes nothing, and returns the current output.

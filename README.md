@@ -87,7 +87,7 @@ var heater = Pid(settings)
 _ = heater.update_manual(100, setpoint, temperature, position: Fixed(40))  // 40
 _ = heater.update(1000, setpoint, temperature)  // 40.625
 
-// This adds 20 to the proportional term. The integral gives up its 10.625, and the balance is -9.375.
+// This adds 20 to the proportional term. The integral stays at 10.625, and the balance is -20.
 heater.retune(PidSettings { ..settings, kp: Fixed(10) })
 Console.print("{heater.output()}")  // Still 40.625
 ```
@@ -144,7 +144,8 @@ PIDs:
 - A PID has no derivative until its measurement changes, and the setpoint never affects the derivative.
 - A new PID's output is its clamped `start`. A first scan of 0 ms adds just kp × error. With no error and a `start` that's within the limits, a first scan of any length adds nothing.
 - A manual scan gives its clamped position, and has an automatic scan's proportional term, slope and derivative. The integral takes as much of the rest as its clamp allows, and a new balance makes the terms add up to exactly the output.
-- A retune takes on every new setting, keeps the slope and the last error, and leaves the output as it was, clamped to the new limits. The integral moves into its new clamp, and then as little as it takes. The balance only changes, and its fade only starts again, if that isn't enough. The same settings change nothing.
+- A retune takes on every new setting, keeps the slope and the last error, and leaves the output as it was, clamped to the new limits. The integral only moves into its new clamp. The balance changes as little as it takes, and its fade only starts again if it does change. The same settings change nothing.
+- If the output is strictly between its limits, a retune that leaves all of the limits alone and is undone before the next scan gives back the same integral and balance. With no balance, it leaves no trace.
 - After a manual scan, or any scan and any number of retunes, an automatic scan of 0 ms with the same setpoint and measurement leaves the output exactly as it is, even with saturated terms.
 - Over any automatic scans, a balance follows its straight line, rounded toward 0. It never grows or changes sign, and is gone once its time has passed. A manual scan or a retune can start a new one.
 

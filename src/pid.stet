@@ -81,8 +81,8 @@ pub fn Pid.integral(self) -> Fixed {
   @integrator.output()
 }
 
-// Returns the fourth term: what the integral's clamp couldn't take when the output was last set,
-// less what has faded since. It saturates here, but the output is made from its exact value.
+// Returns the fourth term: what it took to hold the output in the last manual scan or retune, less
+// what has faded since. It saturates here, but the output is made from its exact value.
 pub fn Pid.balance(self) -> Fixed {
   claim result.raw == saturated(@fader.steps)
 
@@ -186,7 +186,7 @@ pub fn Pid.update_manual(
   @fader = Balance.zero()
   needed = saturate(i128(output.raw) - @proportional.raw - @derivative.raw)
   @integrator.reset(if @output() == output { @integral() } else { needed })
-  if @output() != output { @start_balance(output) }
+  @hold(output)
   output
 }
 
@@ -330,7 +330,6 @@ fn Pid.manual_scan_by_scan(
 pub fn Pid.retune(edit self, settings: PidSettings) {
   spec clamp = settings.integral_limits else settings.output_limits
   spec kept_total = max(clamp.low.raw * 1000, min(old @integrator.total, clamp.high.raw * 1000))
-  spec kept_terms = kept_total / 1000 + old @fader.steps
 
   claim @has_settings(settings) and @output() == settings.output_limits.clamp((old self).output())
   claim @error == old @error
@@ -340,19 +339,8 @@ pub fn Pid.retune(edit self, settings: PidSettings) {
   // The integral, with its fraction of a step, only changes to fit its clamp.
   claim @integrator.total == kept_total
 
-  // If the output is right once the integral is in its new clamp, nothing more changes. Otherwise
-  // the terms add up to exactly the output, and the integral takes all that it can of the change.
-  claim if @clamp_output(@proportional.raw + @derivative.raw + kept_terms) == @output().raw {
-    @integrator.total == kept_total and @fader == old @fader
-  } else {
-    @demand() == @output().raw
-      and @integral().raw
-        == @clamp_integral(@output().raw - @proportional.raw - @derivative.raw - old @fader.steps)
-  }
-
-  // Only an integral that moves drops its fraction, and only a balance that changes starts again.
-  claim @integrator.total
-    == if @integral().raw == kept_total / 1000 { kept_total } else { @integral().raw * 1000 }
+  // The balance changes as little as it takes, and its fade only starts again if it does change.
+  claim @has_balance_nearest(old @fader.steps)
   claim @fader
     == if @fader.steps == old @fader.steps {
       old @fader
@@ -372,12 +360,7 @@ pub fn Pid.retune(edit self, settings: PidSettings) {
   @integrator.retune(settings.ki, settings.integral_limits else settings.output_limits)
   @proportional = @kp.times(@error)
   @derivative = @kd.times(@slope.per_second).negated()
-  if @output() == output { return }
-
-  needed = output.raw - @direct_terms()
-  integral = @integral_limits().clamp(saturate(needed))
-  if integral != @integral() { @integrator.reset(integral) }
-  if integral.raw != needed { @start_balance(output) }
+  @hold(output)
 }
 
 // Whether this scan would leave the slope and the balance alone, however often it's repeated.
@@ -406,8 +389,11 @@ inline fn Pid.integrate(edit self, time_ms: u64) {
   @integrator.accumulate(time_ms, @error, window)
 }
 
-// Starts a new fade, from the balance that makes the terms add up to exactly this output.
-inline fn Pid.start_balance(edit self, output: Fixed) {
+// Changes the balance as little as it takes to give this output, and if it does, starts a new fade.
+inline fn Pid.hold(edit self, output: Fixed) {
+  // At a limit, the terms may add up to more than the output shows, and that needs no balance.
+  if @output() == output { return }
+
   steps = i128(output.raw) - @proportional.raw - @derivative.raw - @integral().raw
   @fader = Balance(steps, @balance_ms)
 }

@@ -83,12 +83,8 @@ fn Model.retune(edit self, settings: PidSettings) {
   output = within(@output(), settings.output_limits)
   @settings = settings
   @clamp_total()
-  if @output() == output { return }
-
-  integral = within(@integral() + output - @sum(), @clamp())
-  if integral != @integral() { @total = i128(integral) * 1000 }
-  remainder = output - @sum()
-  if remainder != 0 { @start_fade(@balance() + remainder) }
+  balance = @nearest_to_give(output, @sum() - @balance(), @balance())
+  if balance != @balance() { @start_fade(balance) }
 }
 
 data Scan { ms: u32, setpoint: Fixed, measurement: Fixed }

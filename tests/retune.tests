@@ -6,38 +6,38 @@ import ./oven { baking, oven, percent }
 // The output, the integral and the balance.
 fn state(pid: Pid) -> Text { "{pid.output()} {pid.integral()} {pid.balance()}" }
 
-test "a new kd changes the derivative at once, and the integral makes up for it" {
+test "a new kd changes the derivative at once, and the balance makes up for it" {
   var pid = Pid(PidSettings { ..oven, kd: Fixed(10) })
   _ = pid.update_manual(1000, baking, Fixed(175), position: Fixed(40))
   _ = pid.update_manual(1000, baking, Fixed(176), position: Fixed(40))
   _ = pid.update(1000, baking, Fixed(177))
   pid.retune(PidSettings { ..oven, kd: Fixed(20) })
-  expect state(pid) == "34.375 36.375 0" and pid.derivative == Fixed(-20)
+  expect state(pid) == "34.375 26.375 10" and pid.derivative == Fixed(-20)
 }
 
-test "what the integral can't take becomes a balance, whose fade goes on as it began" {
+test "a new kp goes into the balance, whose fade goes on as it began" {
   var pid = Pid(oven, start: Fixed(40))
   expect pid.update(0, baking, Fixed(175)) == Fixed(70)
   pid.retune(PidSettings { ..oven, kp: Fixed(10) })
-  expect state(pid) == "70 20 0"
+  expect state(pid) == "70 40 -20"
   pid.retune(PidSettings { ..oven, kp: Fixed(20) })
-  expect state(pid) == "70 0 -30"
+  expect state(pid) == "70 40 -70"
   _ = pid.update(5000, baking, Fixed(175))
-  expect state(pid) == "88.125 3.125 -15"
+  expect state(pid) == "100 40 -35"
   pid.retune(PidSettings { ..oven, kp: Fixed(20), balance_ms: 60_000 })
   _ = pid.update(5000, baking, Fixed(175))
-  expect state(pid) == "100 3.125 0"
+  expect state(pid) == "100 40 0"
 }
 
-test "a remainder is added to the balance, which then fades over the new time" {
+test "a balance that changes then fades over the new time" {
   var pid = Pid(oven)
   _ = pid.update_manual(100, baking, Fixed(170), position: Fixed(40))
   _ = pid.update(5000, baking, Fixed(170))
   expect state(pid) == "56.25 6.25 -10"
   pid.retune(PidSettings { ..oven, kp: Fixed(8), ki: Fixed(0), balance_ms: 20_000 })
-  expect state(pid) == "56.25 0 -23.75"
+  expect state(pid) == "56.25 6.25 -30"
   _ = pid.update(16_000, baking, Fixed(170))
-  expect state(pid) == "75.25 0 -4.75"
+  expect state(pid) == "80.25 6.25 -6"
 }
 
 test "a pinned output stays put, and new limits move it no further than they must" {
@@ -49,9 +49,9 @@ test "a pinned output stays put, and new limits move it no further than they mus
 
   gentle = PidSettings { ..oven, kp: Fixed(1) }
   pid.retune(gentle)
-  expect state(pid) == "100 50 0"
+  expect state(pid) == "100 0 50"
   pid.retune(PidSettings { ..gentle, output_limits: Limits { low: Fixed(0), high: Fixed(45) } })
-  expect state(pid) == "45 45 0"
+  expect state(pid) == "45 0 50"
   pid.retune(gentle)
   expect state(pid) == "45 0 -5"
 }
@@ -100,15 +100,16 @@ test "a new filter carries on from the slope and the remembered measurement" {
   expect pid.derivative == Fixed(-3)
 }
 
-test "the integral only drops its fraction of a step if it moves" {
+test "the integral only drops its fraction of a step if its clamp moves it" {
   step = Fixed { raw: 1 }
   slow = PidSettings { kp: Fixed(1), ki: Fixed(1), output_limits: percent }
 
-  // These leave the integral alone, move it, and would move it but for its clamp.
-  (start, kp, has_fraction) = each((5, 1, true), (5, 2, false), (0, 2, true))
+  (start, kp, low, has_fraction) =
+    each((5, 1, 0, true), (5, 2, 0, true), (0, 2, 0, true), (5, 1, 6, false))
   var pid = Pid(slow, start: Fixed(start))
   _ = pid.update(999, step, Fixed(0))
-  pid.retune(PidSettings { ..slow, kp: Fixed(kp), balance_ms: 5000 })
+  integral_limits = Limits { low: Fixed(low), high: Fixed(100) }
+  pid.retune(PidSettings { ..slow, kp: Fixed(kp), integral_limits, balance_ms: 5000 })
   integral = pid.integral()
   _ = pid.update(1, step, Fixed(0))
   expect pid.integral() == if has_fraction { integral.plus(step) } else { integral }
@@ -133,5 +134,5 @@ test "README.md's handover and retune give the values that it shows" {
   _ = heater.update(1000, baking, Fixed(175))
   expect state(heater) == "40.625 10.625 0"
   heater.retune(PidSettings { ..oven, kp: Fixed(10) })
-  expect state(heater) == "40.625 0 -9.375"
+  expect state(heater) == "40.625 10.625 -20"
 }
