@@ -79,8 +79,19 @@ test "manual scans follow the slope, so the derivative doesn't jump afterward" {
   var pid = Pid(PidSettings { ..oven, kd: Fixed(10) })
   _ = pid.update_manual(1000, baking, Fixed(175), position: Fixed(40))
   _ = pid.update_manual(1000, baking, Fixed(176), position: Fixed(40))
-  expect pid.derivative == Fixed(-10) and pid.integral() == Fixed(26)
-  expect "{pid.update(1000, baking, Fixed(177))}" == "34.375"
+  expect pid.derivative == Fixed(-10) and pid.integral() == Fixed(16)
+  expect pid.balance() == Fixed(10)
+  expect "{pid.update(1000, baking, Fixed(177))}" == "33.375"
+}
+
+test "a sensor's tick in the last manual scan leaves nothing behind once the balance has faded" {
+  var pid = Pid(PidSettings { ..oven, kd: Fixed(10) })
+  (setpoint, reading) = (Fixed(100), Fixed.ratio(1001, 10))
+  _ = pid.update_manual(10, setpoint, Fixed(100), position: Fixed(40))
+  _ = pid.update_manual(10, setpoint, reading, position: Fixed(40))
+  expect pid.integral().to_int(100) == 4060 and pid.balance().to_int(100) == 10_000
+  expect pid.update(0, setpoint, reading) == Fixed(40)
+  expect pid.advance(6000, 10, setpoint, reading).to_int(100) == 3925
 }
 
 test "a balance that's too large to read still holds the output exactly" {
