@@ -330,6 +330,26 @@ pub fn vary_setpoint(pid: Pid, setpoint: Fixed, scans: [(u32, Fixed, Fixed)]) ->
   steady.derivative == varied.derivative
 }
 
+// A derivative never changes what a manual scan stores in the integral. Two PIDs store the same,
+// whatever their kd, their filters and their earlier measurements.
+pub fn vary_derivative(
+  edit first: Pid,
+  edit second: Pid,
+  elapsed_ms: u32,
+  setpoint: Fixed,
+  measurement: Fixed,
+  position: Fixed,
+) {
+  require first.kp == second.kp and first.ki() == second.ki()
+  require first.output_limits == second.output_limits
+  require first.integral_limits() == second.integral_limits()
+  require first.integral() == second.integral()
+  claim first.integral() == second.integral()
+
+  _ = first.update_manual(elapsed_ms, setpoint, measurement, position)
+  _ = second.update_manual(elapsed_ms, setpoint, measurement, position)
+}
+
 // The whole steps that a rate limit allows in a scan.
 spec fn allowance(limit: Fixed, elapsed_ms: u32) -> Int { limit.raw * elapsed_ms / 1000 }
 
