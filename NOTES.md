@@ -6,7 +6,7 @@ None.
 ## Rules that must always hold
 1. A result that's too large stops at the largest or smallest number. It never wraps around and slams an actuator the other way.
 2. An integrator never leaves its clamp.
-3. Nothing winds up: while an output is pinned, its integrator stores no more in that direction. A manual scan may move a PID's integral, but only as far as it takes to give the output.
+3. Nothing winds up: while an output is pinned, its integrator stores no more in that direction. A manual scan may move a PID's integral, but only as far as it takes for that and the proportional term to give the output.
 4. In one update, a rate limiter's output never moves by more than its limit times the elapsed time, not even to skip its band.
 5. A timer never switches early, and always switches once its delay has passed, however long the machine has run, and even if that delay is many times round the tick counter.
 6. Advancing a block over many scans leaves it just as updating it that many times would, whether a PID's scans are automatic or manual.
@@ -18,7 +18,7 @@ None.
 12. Retuning to the same settings changes nothing.
 13. A rate limiter never leaves the drive running inside its band, as far as rule 4 allows. A scan whose move can cover the band's width never ends inside it. A shorter one only does so on its way out, at the full limit.
 14. Whatever the inputs, a drive never turns round inside its band, or stays there longer than one crossing at its limit takes, to within a scan and rounding.
-15. A retune changes the integral only to fit its clamp.
+15. A retune changes the integral only to fit its clamp, and a derivative never changes what a manual scan stores there.
 
 ## Other rules
 - Both timers start with their output off. With a delay of 0, they follow their input in the same scan.

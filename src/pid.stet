@@ -159,15 +159,15 @@ pub fn Pid.update_manual(
   claim @proportional == @kp.times(error) and @derivative == @kd.times(@slope.per_second).negated()
   claim @error == error and @slope.is_after_scan(old @slope, elapsed_ms, measurement)
 
-  // The integral only moves if it must, and then as far as it takes, within its clamp. It keeps no
-  // fraction of a step.
-  claim @integrator.total
-    == 1000
-      * if @clamp_output(@proportional.raw + @derivative.raw + before) == result.raw {
-        before
-      } else {
-        @clamp_integral(result.raw - @proportional.raw - @derivative.raw)
-      }
+  // The integral only moves if it and the proportional term don't give the output, and then as far
+  // as it takes, within its clamp. It keeps no fraction of a step.
+  claim @integrator.total == @integral().raw * 1000
+  claim @integral().raw
+    == if @clamp_output(@proportional.raw + before) == result.raw {
+      before
+    } else {
+      @clamp_integral(result.raw - @proportional.raw)
+    }
 
   // The balance is a new one, and none that's nearer to 0 would give the output.
   claim @fader == Balance(@fader.steps, @balance_ms) and @has_balance_nearest(0)
@@ -183,9 +183,8 @@ pub fn Pid.update_manual(
 
   @measure(elapsed_ms, setpoint, measurement)
   output = @output_limits.clamp(position)
+  @integrator.reset(@integral_for(output))
   @fader = Balance.zero()
-  needed = saturate(i128(output.raw) - @proportional.raw - @derivative.raw)
-  @integrator.reset(if @output() == output { @integral() } else { needed })
   @hold(output)
   output
 }
@@ -387,6 +386,14 @@ inline fn Pid.integrate(edit self, time_ms: u64) {
   }
 
   @integrator.accumulate(time_ms, @error, window)
+}
+
+// The integral that a manual scan asks for. The derivative is left to the balance, since it dies
+// away, and an integral that made up for it would stay.
+inline fn Pid.integral_for(self, output: Fixed) -> Fixed {
+  integral = @integral()
+  if @output_limits.clamp(@proportional.plus(integral)) == output { return integral }
+  output.minus(@proportional)
 }
 
 // Changes the balance as little as it takes to give this output, and if it does, starts a new fade.

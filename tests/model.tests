@@ -73,10 +73,9 @@ fn Model.automatic(edit self, scan: Scan) {
 fn Model.manual(edit self, scan: Scan, position: Fixed) {
   @measure(scan)
   output = within(position.raw, @settings.output_limits)
-  terms = i128(@proportional().raw) + @derivative().raw
-  @total = @nearest_to_give(output, terms, @integral()) * 1000
+  @total = @nearest_to_give(output, @proportional().raw, @integral()) * 1000
   @clamp_total()
-  @start_fade(@nearest_to_give(output, terms + @integral(), 0))
+  @start_fade(@nearest_to_give(output, @sum() - @balance(), 0))
 }
 
 fn Model.retune(edit self, settings: PidSettings) {

@@ -12,7 +12,7 @@ test "a new kd changes the derivative at once, and the balance makes up for it" 
   _ = pid.update_manual(1000, baking, Fixed(176), position: Fixed(40))
   _ = pid.update(1000, baking, Fixed(177))
   pid.retune(PidSettings { ..oven, kd: Fixed(20) })
-  expect state(pid) == "34.375 26.375 10" and pid.derivative == Fixed(-20)
+  expect state(pid) == "33.375 16.375 19" and pid.derivative == Fixed(-20)
 }
 
 test "a new kp goes into the balance, whose fade goes on as it began" {
