@@ -154,3 +154,27 @@ test "a loop that's told where its lagging valve is doesn't overshoot" {
   expect flow.minus(Fixed(40)).abs() <= Fixed.ratio(1, 100)
   expect run_flow_loop(tracks_valve: false).0.to_int(10) == 557
 }
+
+test "with a ki of 0, a handover goes into the balance, and fades" {
+  var pid = Pid(PidSettings { ..oven, ki: Fixed(0) })
+  expect pid.update_manual(100, baking, Fixed(175), position: Fixed(40)) == Fixed(40)
+  expect pid.integral() == Fixed(0) and pid.balance() == Fixed(10)
+  expect pid.update(5000, baking, Fixed(175)) == Fixed(35)
+  expect pid.update(5000, baking, Fixed(175)) == Fixed(30)
+}
+
+test "with a ki of 0, a lagging valve closes when its setpoint goes to 0" {
+  var pid = Pid(PidSettings { kp: Fixed(1), output_limits: percent })
+  var valve = RateLimiter(Fixed(2)), flow = Fixed(0)
+  for (setpoint, hundredths) in [(Fixed(40), 2000), (Fixed(0), 0)] {
+    for _ in 0..6000 {
+      output = pid.update(100, setpoint, flow)
+      position = valve.update(100, output)
+      if position != output { _ = pid.update_manual(0, setpoint, flow, position) }
+
+      flow = flow.plus(position.minus(flow).divided_by(Fixed(30)))
+    }
+
+    expect valve.output().to_int(100) == hundredths
+  }
+}
