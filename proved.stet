@@ -350,6 +350,21 @@ pub fn vary_derivative(
   _ = second.update_manual(elapsed_ms, setpoint, measurement, position)
 }
 
+// With a ki of 0, nothing could ever take an offset out of the integral again. So no scan of either
+// kind puts one there, and it keeps its start.
+pub fn run_without_ki(edit pid: Pid, scans: [(u32, Fixed, Fixed, Fixed?)]) {
+  require pid.ki().raw == 0
+  claim pid.integral() == (old pid).integral()
+
+  for (elapsed_ms, setpoint, measurement, position) in scans {
+    if position is some(manual) {
+      _ = pid.update_manual(elapsed_ms, setpoint, measurement, manual)
+    } else {
+      _ = pid.update(elapsed_ms, setpoint, measurement)
+    }
+  }
+}
+
 // The whole steps that a rate limit allows in a scan.
 spec fn allowance(limit: Fixed, elapsed_ms: u32) -> Int { limit.raw * elapsed_ms / 1000 }
 
