@@ -6,7 +6,7 @@ None.
 ## Rules that must always hold
 1. A result that's too large stops at the largest or smallest number. It never wraps around and slams an actuator the other way.
 2. An integrator never leaves its clamp.
-3. Nothing winds up: while an output is pinned, its integrator stores no more in that direction. A manual scan may move a PID's integral, but only as far as it takes for that and the proportional term to give the output.
+3. Nothing winds up: while an output is pinned, its integrator stores no more in that direction. A manual scan may move a PID's integral, but only as far as it takes for that and the proportional term to give the output, and not at all with a ki of 0.
 4. In one update, a rate limiter's output never moves by more than its limit times the elapsed time, not even to skip its band.
 5. A timer never switches early, and always switches once its delay has passed, however long the machine has run, and even if that delay is many times round the tick counter.
 6. Advancing a block over many scans leaves it just as updating it that many times would, whether a PID's scans are automatic or manual.

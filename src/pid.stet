@@ -160,10 +160,10 @@ pub fn Pid.update_manual(
   claim @error == error and @slope.is_after_scan(old @slope, elapsed_ms, measurement)
 
   // The integral only moves if it and the proportional term don't give the output, and then as far
-  // as it takes, within its clamp. It keeps no fraction of a step.
+  // as it takes, within its clamp. With a ki of 0, it doesn't move. It keeps no fraction of a step.
   claim @integrator.total == @integral().raw * 1000
   claim @integral().raw
-    == if @clamp_output(@proportional.raw + before) == result.raw {
+    == if @ki().raw == 0 or @clamp_output(@proportional.raw + before) == result.raw {
       before
     } else {
       @clamp_integral(result.raw - @proportional.raw)
@@ -392,6 +392,9 @@ inline fn Pid.integrate(edit self, time_ms: u64) {
 // away, and an integral that made up for it would stay.
 inline fn Pid.integral_for(self, output: Fixed) -> Fixed {
   integral = @integral()
+
+  // With no ki, nothing would ever take it out again.
+  if @ki().raw == 0 { return integral }
   if @output_limits.clamp(@proportional.plus(integral)) == output { return integral }
   output.minus(@proportional)
 }

@@ -73,7 +73,12 @@ fn Model.automatic(edit self, scan: Scan) {
 fn Model.manual(edit self, scan: Scan, position: Fixed) {
   @measure(scan)
   output = within(position.raw, @settings.output_limits)
-  @total = @nearest_to_give(output, @proportional().raw, @integral()) * 1000
+  var integral = @integral()
+  if @settings.ki.raw != 0 {
+    integral = @nearest_to_give(output, @proportional().raw, integral)
+  }
+
+  @total = integral * 1000
   @clamp_total()
   @start_fade(@nearest_to_give(output, @sum() - @balance(), 0))
 }
