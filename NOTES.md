@@ -1,7 +1,7 @@
 # Notes
 
 ## Open questions about the spec
-None.
+- What should a manual scan store when no integral in its clamp can give the output? Today it goes to the end of the clamp that comes nearest. So a heater that's held just above its low limit can still come on in a hot oven. With kp 6, ki 0.125 and limits of 0 to 100, hold it at 1 with a setpoint of 20, measuring 180, and hand back with 170. The integral is 100, the output goes to 100, and it runs for 32 s. Leaving the integral alone there would end the run with the balance's fade, but wouldn't stop the kick.
 
 ## Rules that must always hold
 1. A result that's too large stops at the largest or smallest number. It never wraps around and slams an actuator the other way.
@@ -30,7 +30,7 @@ None.
 - A PID's first scan has no derivative, and a new setpoint never causes one.
 - A scan of 0 ms updates a PID's proportional term, but leaves a change in the measurement for the next scan's derivative.
 - A PID's error, its slope and each product saturate separately. The four terms are then added exactly, and clamped once, so two saturated terms can cancel.
-- A manual scan drops the integral's stored fraction, even if it doesn't otherwise move it. It replaces any old balance with the one nearest 0 that gives the output, and starts the fade again.
+- A manual scan drops the integral's stored fraction, even if it doesn't otherwise move it. It replaces any old balance, and starts the fade again.
 - The balance starts at 0. It's kept exactly, and saturates only when it's read. It's the amount at its fade's start × time left / balance time, rounded toward 0. A balance time of 0 acts as 1 ms.
 - An automatic scan fades the balance first, and then moves the integral.
 - An output only has to leave a limit at once, or stay pinned under a steady error, when no balance is left.

@@ -62,8 +62,8 @@ Each block has `update(elapsed_ms, …)`, which runs a scan and returns the outp
 
 - `start` is optional, and is 0 by default. For a PID it's the integral's first value, and is clamped. So with limits of 20 to 100 the integral starts at 20, and with a ki of 0 it stays there. For no such offset, set `integral_limits` to include 0.
 - A timer's delay starts at the scan that first sees its input change.
-- A PID's integral is clamped to `integral_limits`, which are the output's unless you set them. Set `filter_ms` to smooth the derivative of a noisy sensor.
-- That filter rounds toward 0 in each scan, so it reads a steady slope as too gentle, by up to (`filter_ms` / `elapsed_ms` + 1) steps a second. With a 60 s filter and a 1 ms scan, it reads a ramp of 1 an hour 5% low, and doesn't see one of 1 a day.
+- A PID's integral is clamped to `integral_limits`, which are the output's unless you set them. A clamp that's wider than the output's can take minutes to unwind.
+- Set `filter_ms` to smooth the derivative of a noisy sensor. That filter rounds toward 0 in each scan, so it reads a steady slope as too gentle, by up to (`filter_ms` / `elapsed_ms` + 1) steps a second. With a 60 s filter and a 1 ms scan, it reads a ramp of 1 an hour 5% low, and doesn't see one of 1 a day.
 - A PID's `start` sets only its integral, and the first scan adds kp × error to that. To take over from an actuator's position, use a manual scan.
 - A rate limiter rounds each scan's move down to a whole step, so that it never exceeds its limit. A ramp therefore lags by up to a step for each scan, and at a 1 ms scan, a limit under 2.3e-7 a second (0.02 a day) doesn't move at all.
 - Two mistakes in a block's configuration are checked at run time, and panic: `Limits` whose `low` is above its `high`, and a negative rate limit. If an operator enters them, use `Limits.of`, which returns none, and test the rate limit first.
@@ -92,9 +92,13 @@ heater.retune(PidSettings { ..settings, kp: Fixed(10) })
 Console.print("{heater.output()}")  // Still 40.625
 ```
 
-Both hold the output by setting the integral. What doesn't fit in the integral's clamp goes into a fourth term, the *balance*, which `balance()` reads. Automatic scans fade it to 0 in a straight line over `balance_ms`, which is 10,000 unless you set it. So the output drifts, and doesn't jump. Until it's gone, a balance can hold the output at a limit after the error has turned, or keep it off one.
+Both hold the output with a fourth term, the *balance*, which `balance()` reads:
+- A manual scan first moves the integral, within its clamp, as little as it takes for that and the proportional term to give the output, once their sum is clamped to the output's limits. With a ki of 0, it doesn't move it. The new balance is the one nearest 0 with which all four terms give the output.
+- A retune only moves the integral into its new clamp, and changes the balance as little as it takes.
 
-If a valve lags behind the output, tell the PID where it really is with a manual scan of 0 ms. In a simulated flow loop with a setpoint of 40, this cuts the peak from 55.7 to under 40.2.
+Automatic scans fade the balance to 0 in a straight line over `balance_ms`, which is 10,000 unless you set it. Until it's gone, a balance can hold the output at a limit after the error has turned, or keep it off one, and an unfiltered tick of the sensor or a new setpoint can still kick the output. **A position just off a limit can fill the integral if the error is large,** and that outlasts the balance, so hold a heater at 0 and not at 1 (see NOTES.md).
+
+If a valve lags behind the output, tell the PID where it really is with a manual scan of 0 ms. In a simulated flow loop with a setpoint of 40, this cuts the peak from 55.7 to under 40.2. Noise can slow the valve's closing.
 
 ```stet
 var pid = Pid(PidSettings { kp: Fixed(1), ki: Fixed.ratio(1, 2), output_limits: percent })
@@ -143,7 +147,9 @@ PIDs:
 - A PID's output is the clamped sum of its terms. The proportional term is kp × error, and the derivative is -kd × the measurement's slope. With no filter, that slope is the change per second, over a scan of any length above 0. With one, it's the mean of that and the last slope, weighted by `elapsed_ms` and `filter_ms`. It's rounded toward 0.
 - A PID has no derivative until its measurement changes, and the setpoint never affects the derivative.
 - A new PID's output is its clamped `start`. A first scan of 0 ms adds just kp × error. With no error and a `start` that's within the limits, a first scan of any length adds nothing.
-- A manual scan gives its clamped position, and has an automatic scan's proportional term, slope and derivative. The integral takes as much of the rest as its clamp allows, and a new balance makes the terms add up to exactly the output.
+- A manual scan gives its clamped position, and has an automatic scan's proportional term, slope and derivative. It sets the integral and the balance by the rule above, and the derivative never changes what it stores in the integral.
+- A manual scan at the low limit never raises the integral or leaves a balance above 0, and one at the high limit never does the opposite. So a heater that's held off stays off after it's handed back, for as long as it's too hot. That's proved only with a kd of 0, gains that aren't negative and an integral that's no higher than the low limit.
+- With a ki of 0, no scan of either kind moves the integral.
 - A retune takes on every new setting, keeps the slope and the last error, and leaves the output as it was, clamped to the new limits. The integral only moves into its new clamp. The balance changes as little as it takes, and its fade only starts again if it does change. The same settings change nothing.
 - If the output is strictly between its limits, a retune that leaves all of the limits alone and is undone before the next scan gives back the same integral and balance. With no balance, it leaves no trace.
 - After a manual scan, or any scan and any number of retunes, an automatic scan of 0 ms with the same setpoint and measurement leaves the output exactly as it is, even with saturated terms.
@@ -176,6 +182,7 @@ The proofs stop at the blocks. They say nothing of whether a tuning suits your p
 - How far the filter's rounding can take it from a steady slope.
 - That each block's `advance` is quick over billions of scans, and the tighter figure of 45 × (`filter_ms` / `elapsed_ms` + 1) single scans for a PID's.
 - That a flow loop that's told its lagging valve's position peaks under 40.2, and settles at its setpoint of 40.
+- That the same valve closes with a ki of 0, and that one tick of a sensor at a handover leaves the output near its position a minute later.
 - That a PID that's told its limiter's position sticks at a band's edge, and that it gets across if it isn't told from one edge to the other.
 - That a PID that needs a speed inside the band never has its fan there for more than one crossing's 25 scans in a row, over a simulated hour.
 - That a `start`, a gain or a filter that's left out is 0, a skip band none, and the balance time 10,000 ms.

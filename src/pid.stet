@@ -174,7 +174,6 @@ pub fn Pid.update_manual(
 
   // Holding the output at a limit never stores anything that would push it off that limit.
   claim if result == @output_limits.low { @integral().raw <= before and @fader.steps <= 0 }
-
   claim if result == @output_limits.high { @integral().raw >= before and @fader.steps >= 0 }
 
   claim @has_settings_of(old self)
@@ -393,7 +392,7 @@ inline fn Pid.integrate(edit self, time_ms: u64) {
 inline fn Pid.integral_for(self, output: Fixed) -> Fixed {
   integral = @integral()
 
-  // With no ki, nothing would ever take it out again.
+  // With a ki of 0, whatever it stored would offset the output for good.
   if @ki().raw == 0 { return integral }
   if @output_limits.clamp(@proportional.plus(integral)) == output { return integral }
   output.minus(@proportional)
