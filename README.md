@@ -96,7 +96,7 @@ Both hold the output with a fourth term, the *balance*, which `balance()` reads:
 - A manual scan first moves the integral, within its clamp, as little as it takes for that and the proportional term to give the output, once their sum is clamped to the output's limits. With a ki of 0, it doesn't move it. The new balance is the one nearest 0 with which all four terms give the output.
 - A retune only moves the integral into its new clamp, and changes the balance as little as it takes.
 
-Automatic scans fade the balance to 0 in a straight line over `balance_ms`, which is 10,000 unless you set it. Until it's gone, a balance can hold the output at a limit after the error has turned, or keep it off one, and an unfiltered tick of the sensor or a new setpoint can still kick the output. **A position just off a limit can fill the integral if the error is large,** and that outlasts the balance, so hold a heater at 0 and not at 1 (see NOTES.md).
+Automatic scans fade the balance to 0 in a straight line over `balance_ms`, which is 10,000 unless you set it. Until it's gone, a balance can hold the output at a limit after the error has turned, or keep it off one, and an unfiltered tick of the sensor or a new setpoint can still kick the output. **A position just off a limit can fill the integral if the error is large,** and that outlasts the balance, so hold a heater at 0 and not at 1, and set the new setpoint before you hand back.
 
 If a valve lags behind the output, tell the PID where it really is with a manual scan of 0 ms. In a simulated flow loop with a setpoint of 40, this cuts the peak from 55.7 to under 40.2. Noise can slow the valve's closing.
 
