@@ -47,6 +47,15 @@ test "a new PID that starts from an old one's integral jumps with kp, and loses 
   expect retuned.update(0, Fixed(30), Fixed(20)) == Fixed(67 + (4 - 2) * 10 + 3)
 }
 
+test "two PIDs whose last errors differ are unequal, even if their terms are the same" {
+  var first = Pid(PidSettings { kp: Fixed(0), output_limits: percent }), second = copy first
+  expect first.update(100, Fixed(180), Fixed(175)) == Fixed(0)
+  expect second.update(100, Fixed(170), Fixed(175)) == Fixed(0)
+  expect first != second
+  _ = second.update(100, Fixed(180), Fixed(175))
+  expect first == second
+}
+
 test "the integral stops where the output is pinned, and the output comes off at once" {
   var pid = Pid(heater)
   for _ in 0..1000 {
@@ -72,6 +81,24 @@ test "the integral can have a narrower clamp than the output" {
   var pid =
     Pid(PidSettings { ..heater, integral_limits: Limits { low: Fixed(0), high: Fixed(10) } })
   expect pid.update(60_000, Fixed(25), Fixed(20)) == Fixed(20)
+}
+
+test "a clamp that's wider than the output's takes minutes to unwind" {
+  settings = PidSettings {
+    kp: Fixed(6),
+    ki: Fixed.ratio(1, 8),
+    output_limits: Limits { low: Fixed(0), high: Fixed(45) },
+  }
+
+  var wide = Pid(PidSettings { ..settings, integral_limits: percent }, start: Fixed(80))
+  for _ in 0..232 {
+    expect wide.update(1000, Fixed(180), Fixed(181)) == Fixed(45)
+  }
+
+  expect wide.update(1000, Fixed(180), Fixed(181)) == Fixed.ratio(44_875, 1000)
+
+  var plain = Pid(settings, start: Fixed(80))
+  expect plain.update(1000, Fixed(180), Fixed(181)) == Fixed.ratio(38_875, 1000)
 }
 
 test "a cooler's negative gains don't wind up either" {

@@ -75,6 +75,44 @@ test "at a limit, a manual scan only moves the integral if the output needs it" 
   expect full.integral() == Fixed(40) and full.balance() == Fixed(0)
 }
 
+fn held_at_1_in_a_hot_oven() -> Pid {
+  var pid = Pid(oven)
+  _ = pid.update_manual(100, Fixed(20), Fixed(180), position: Fixed(1))
+  pid
+}
+
+test "if no integral in its clamp can give the output, it goes to the end that comes nearest" {
+  var pid = held_at_1_in_a_hot_oven()
+  expect pid.integral() == Fixed(100) and pid.balance() == Fixed(861)
+  expect pid.update(100, Fixed(170), Fixed(180)) == Fixed(100)
+}
+
+test "setting the new setpoint before handing back avoids that kick" {
+  var pid = held_at_1_in_a_hot_oven()
+  _ = pid.update_manual(100, Fixed(170), Fixed(180), position: Fixed(1))
+  expect pid.integral() == Fixed(61) and pid.balance() == Fixed(0)
+  expect pid.update(400, Fixed(170), Fixed(180)) == Fixed.ratio(1, 2)
+}
+
+test "a cooler's negative gains hand over in the same way" {
+  var pid = Pid(PidSettings { kp: Fixed(-6), ki: Fixed.ratio(-1, 8), output_limits: percent })
+  _ = pid.update_manual(100, Fixed(4), Fixed(9), position: Fixed(40))
+  expect pid.integral() == Fixed(10) and pid.balance() == Fixed(0)
+  expect pid.update(1000, Fixed(4), Fixed(9)) == Fixed.ratio(40_625, 1000)
+  expect pid.update_manual(100, Fixed(4), Fixed(0), position: Fixed(0)) == Fixed(0)
+  expect pid.integral() == Fixed.ratio(10_625, 1000) and pid.balance() == Fixed(0)
+}
+
+test "a manual scan drops the integral's fraction of a step, even if it doesn't otherwise move it" {
+  step = Fixed { raw: 1 }
+  var kept = Pid(PidSettings { ..oven, kp: Fixed(0), ki: Fixed(1) }, start: Fixed(5))
+  _ = kept.update(999, step, Fixed(0))
+  var dropped = copy kept
+  _ = dropped.update_manual(0, step, Fixed(0), position: Fixed(5))
+  expect kept.update(1, step, Fixed(0)) == Fixed(5).plus(step)
+  expect dropped.update(1, step, Fixed(0)) == Fixed(5)
+}
+
 test "manual scans follow the slope, so the derivative doesn't jump afterward" {
   var pid = Pid(PidSettings { ..oven, kd: Fixed(10) })
   _ = pid.update_manual(1000, baking, Fixed(175), position: Fixed(40))

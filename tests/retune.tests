@@ -66,6 +66,16 @@ test "undoing a retune undoes it" {
   expect "{pid.update(10_000, baking, Fixed(175))}" == "46.25"
 }
 
+test "undoing a retune at a limit can leave a balance, which fades" {
+  var pid = Pid(oven)
+  expect pid.update(100, baking, Fixed(130)) == Fixed(100)
+  pid.retune(PidSettings { ..oven, kp: Fixed(1) })
+  pid.retune(oven)
+  expect state(pid) == "100 0 50"
+  expect pid.update(10_000, baking, Fixed(130)) == Fixed(100)
+  expect state(pid) == "100 0 0"
+}
+
 test "lowering the low limit while it's far too hot doesn't fill the integral" {
   var pid = Pid(PidSettings { ..oven, output_limits: Limits { low: Fixed(1), high: Fixed(100) } })
   expect pid.update(100, Fixed(60), Fixed(180)) == Fixed(1)

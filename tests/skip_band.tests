@@ -65,6 +65,12 @@ test "equal edges skip nothing" {
   expect run(RateLimiter(Fixed(10), Fixed(20), band), 600, [32.0; 2]) == "26 32"
 }
 
+test "a band that includes 0 never lets a drive stand still" {
+  band = Limits { low: Fixed(-5), high: Fixed(5) }
+  expect run(RateLimiter(Fixed(10), Fixed(40), band), 1000, [0.0; 5]) == "30 20 10 5 5"
+  expect run(RateLimiter(Fixed(10), Fixed(0), band), 1000, [0.0, 4.0]) == "-5 -5"
+}
+
 test "the nearer edge of the widest band is found exactly" {
   var from_zero = RateLimiter(Fixed.max_value(), Fixed(0), Limits.widest())
   expect from_zero.update(2000, Fixed(-1)) == Fixed.max_value()
@@ -217,6 +223,13 @@ fn fan_on_its_way_up() -> RateLimiter {
 test "a crossing stops at the edge ahead, unless the input lies beyond that" {
   expect run(fan_on_its_way_up(), 1000, [20.0; 2]) == "35 25"
   expect run(fan_on_its_way_up(), 1000, [40.0]) == "40"
+}
+
+test "limiters at the same place inside the band are unequal unless they're going the same way" {
+  started = fan_at(Fixed(32))
+  var rising = fan_at(Fixed(30)), falling = fan_at(Fixed(35))
+  expect rising.update(200, Fixed(40)) == Fixed(32) and falling.update(300, Fixed(20)) == Fixed(32)
+  expect started != rising and started != falling and rising != falling
 }
 
 test "it finishes a crossing over the most scans at once" {
