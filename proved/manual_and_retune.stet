@@ -1,0 +1,117 @@
+// Rules for a PID's manual scans and retunes, and the balance that they can leave.
+
+part of proved
+
+// Whatever came before, a manual scan gives its position, as far as the limits allow, and handing
+// back to automatic control doesn't move the output at all.
+pub fn hand_over(
+  edit pid: Pid,
+  elapsed_ms: u32,
+  setpoint: Fixed,
+  measurement: Fixed,
+  position: Fixed,
+) -> (Fixed, Fixed) {
+  claim result.0 == (old pid.output_limits).clamp(position) and result.1 == result.0
+
+  manual = pid.update_manual(elapsed_ms, setpoint, measurement, position)
+  (manual, pid.update(0, setpoint, measurement))
+}
+
+// A PI heater with nothing in its integral is held off by hand, at any setpoint, and then handed
+// back. It stays off for as long as it's too hot, whatever the setpoint is by then.
+pub fn hold_off_and_hand_back(
+  edit pid: Pid,
+  manual: (u32, Fixed, Fixed),
+  scans: [(u32, Fixed, Fixed)],
+) -> Fixed {
+  require pid.kp.raw >= 0 and pid.ki().raw >= 0 and pid.kd.raw == 0
+  require pid.integral() <= pid.output_limits.low
+  proved require every scan in scans { scan.1 < scan.2 }
+  claim result == old pid.output_limits.low
+
+  var output = pid.update_manual(manual.0, manual.1, manual.2, position: pid.output_limits.low)
+  for (elapsed_ms, setpoint, measurement) in scans {
+    invariant pid.integral() <= pid.output_limits.low and pid.exact_balance() <= 0
+
+    output = pid.update(elapsed_ms, setpoint, measurement)
+  }
+
+  output
+}
+
+// A derivative never changes what a manual scan stores in the integral. Two PIDs store the same,
+// whatever their kd, their filters and their earlier measurements.
+pub fn vary_derivative(
+  edit first: Pid,
+  edit second: Pid,
+  elapsed_ms: u32,
+  setpoint: Fixed,
+  measurement: Fixed,
+  position: Fixed,
+) {
+  require first.kp == second.kp and first.ki() == second.ki()
+  require first.output_limits == second.output_limits
+  require first.integral_limits() == second.integral_limits()
+  require first.integral() == second.integral()
+  claim first.integral() == second.integral()
+
+  _ = first.update_manual(elapsed_ms, setpoint, measurement, position)
+  _ = second.update_manual(elapsed_ms, setpoint, measurement, position)
+}
+
+// After a scan of either kind and any number of retunes, the output is just what each one's limits
+// left of it, and the next automatic scan starts from exactly there.
+pub fn retune_and_resume(
+  edit pid: Pid,
+  elapsed_ms: u32,
+  setpoint: Fixed,
+  measurement: Fixed,
+  position: Fixed?,
+  tunings: [PidSettings],
+) -> Bool {
+  claim result
+
+  var output = if position is some(manual) {
+    pid.update_manual(elapsed_ms, setpoint, measurement, manual)
+  } else {
+    pid.update(elapsed_ms, setpoint, measurement)
+  }
+
+  for settings in tunings {
+    invariant pid.output() == output and pid.last_error() == setpoint.minus(measurement)
+
+    pid.retune(settings)
+    output = settings.output_limits.clamp(output)
+  }
+
+  pid.output() == output and pid.update(0, setpoint, measurement) == output
+}
+
+// A slip of the gains, the filter or the balance time that's put right before the next scan does no
+// harm, if the output is between its limits. With no balance, it leaves no trace at all.
+pub fn undo_retune(edit pid: Pid, settings: PidSettings, slip: PidSettings) {
+  proved require pid.has_settings(settings)
+  require pid.output_limits.low < pid.output() < pid.output_limits.high
+  require slip.output_limits == settings.output_limits
+  require slip.integral_limits == settings.integral_limits
+  claim pid.integral() == (old pid).integral() and pid.exact_balance() == (old pid).exact_balance()
+  claim if (old pid).exact_balance() == 0 { pid == old pid }
+
+  pid.retune(slip)
+  pid.retune(settings)
+}
+
+// However time is cut into automatic scans, and whatever their inputs, a balance follows a straight
+// line, and is gone once its time has passed.
+pub fn wait_for_balance(edit pid: Pid, scans: [(u32, Fixed, Fixed)]) {
+  spec waited_ms = scans.sum(scan => scan.0)
+
+  claim pid.exact_balance() == (old pid).balance_in(waited_ms)
+  claim if waited_ms >= (old pid).fade_left_ms() { pid.balance().raw == 0 }
+
+  for at, (elapsed_ms, setpoint, measurement) in scans {
+    invariant pid.has_faded_from(old pid, scans[..at].sum(scan => scan.0))
+
+    _ = pid.update(elapsed_ms, setpoint, measurement)
+  }
+}

@@ -1,0 +1,136 @@
+// Rules for a rate limiter's skip band.
+
+part of proved
+
+// Whatever the inputs, a drive never turns round inside its band. Returns whether it did.
+pub fn turns_in_band(edit limiter: RateLimiter, band: Limits, scans: [(u32, Fixed)]) -> Bool {
+  require limiter.skip_band == band
+  claim not result
+
+  var has_risen = false, has_fallen = false
+  for (elapsed_ms, input) in scans {
+    invariant if has_risen { limiter.crossing_to() == band.high }
+    invariant if has_fallen { limiter.crossing_to() == band.low }
+
+    before = limiter.output()
+    output = limiter.update(elapsed_ms, input)
+    if output > before { has_risen = true }
+    if output < before { has_fallen = true }
+    if has_risen and has_fallen { return true }
+
+    // It's free to go either way from an edge, or beyond one.
+    if not (band.low < output < band.high) { (has_risen, has_fallen) = (false, false) }
+  }
+
+  false
+}
+
+// Whatever the inputs, a drive never stays inside its band for as long as the limit takes to cross
+// it. Returns the steps that were allowed in the last run of scans that began and ended inside.
+pub fn stay_in_band(edit limiter: RateLimiter, band: Limits, scans: [(u32, Fixed)]) -> i128 {
+  require limiter.skip_band == band and band.low < band.high
+  claim result < band.high.raw - band.low.raw
+
+  var steps_inside: i128 = 0
+  for (elapsed_ms, input) in scans {
+    // It has come at least that far from the edge behind it.
+    invariant steps_inside
+      <= if limiter.crossing_to() == band.high {
+        limiter.output().raw - band.low.raw
+      } else if limiter.crossing_to() == band.low {
+        band.high.raw - limiter.output().raw
+      } else {
+        0
+      }
+
+    was_inside = band.low < limiter.output() < band.high
+    output = limiter.update(elapsed_ms, input)
+    if was_inside and band.low < output < band.high {
+      steps_inside += i128(limiter.limit.raw) * elapsed_ms / 1000
+    } else {
+      steps_inside = 0
+    }
+  }
+
+  steps_inside
+}
+
+// However an input wavers inside the band, an output that's outside it stays on its own side.
+pub fn waver_in_band(edit limiter: RateLimiter, band: Limits, scans: [(u32, Fixed)]) {
+  spec start = (old limiter).output()
+
+  require limiter.skip_band == band
+  proved require every scan in scans { band.low < scan.1 < band.high }
+  claim if start <= band.low { start <= limiter.output() <= band.low }
+  claim if start >= band.high { start >= limiter.output() >= band.high }
+
+  for (elapsed_ms, input) in scans { _ = limiter.update(elapsed_ms, input) }
+}
+
+// A steady input takes the drive through its band at most once, after any crossing that leads away
+// from it. Returns the steps that were allowed in all of the scans that began and ended inside.
+pub fn time_in_band(
+  edit limiter: RateLimiter,
+  band: Limits,
+  input: Fixed,
+  scans_ms: [u32],
+) -> i128 {
+  spec start = (old limiter).output().raw
+  spec goal = (old limiter).goal(input)
+
+  require limiter.skip_band == band and band.low < band.high
+  proved require not limiter.is_crossing_away_from(input)
+  claim result < band.high.raw - band.low.raw
+
+  var steps_inside: i128 = 0
+  for elapsed_ms in scans_ms {
+    // A steady input keeps one goal, so the output never turns round.
+    invariant limiter.goal(input) == goal
+    invariant min(start, goal) <= limiter.output().raw <= max(start, goal)
+    invariant steps_inside
+      <= if start < goal {
+        max(limiter.output().raw - band.low.raw, 0)
+      } else {
+        max(band.high.raw - limiter.output().raw, 0)
+      }
+
+    was_inside = band.low < limiter.output() < band.high
+    output = limiter.update(elapsed_ms, input)
+    if was_inside and band.low < output < band.high {
+      steps_inside += i128(limiter.limit.raw) * elapsed_ms / 1000
+    }
+  }
+
+  steps_inside
+}
+
+// The whole steps that a rate limit allows in a scan.
+spec fn allowance(limit: Fixed, elapsed_ms: u32) -> Int { limit.raw * elapsed_ms / 1000 }
+
+// A band never blocks the way. After any crossing that leads away from it, the output reaches a
+// steady input on either side, and is held up by no more than the limit takes to cross the band.
+pub fn ramp_past_band(edit limiter: RateLimiter, band: Limits, input: Fixed, scans_ms: [u32]) {
+  spec start = (old limiter).output().raw
+  spec limit = old limiter.limit
+  spec width = band.high.raw - band.low.raw
+
+  require limiter.skip_band == band and (input <= band.low or input >= band.high)
+  proved require not limiter.is_crossing_away_from(input)
+  claim if scans_ms.sum(ms => allowance(limit, ms)) >= (input.raw - start).abs() + width {
+    limiter.output() == input
+  }
+
+  for at, elapsed_ms in scans_ms {
+    invariant min(start, input.raw) <= limiter.output().raw <= max(start, input.raw)
+    invariant limiter.output() == input
+      or scans_ms[..at].sum(ms => allowance(limit, ms)) - (limiter.output().raw - start).abs()
+        <= if (start < input.raw and limiter.output() < band.low)
+            or (start > input.raw and limiter.output() > band.high) {
+              0
+            } else {
+              width
+            }
+
+    _ = limiter.update(elapsed_ms, input)
+  }
+}
