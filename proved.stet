@@ -1,6 +1,6 @@
-// Rules that span several calls, each stated by a function that makes those calls. This module is
-// only here for its proofs, and the package's users can't import it. Each block's rules are in a
-// part in proved/, and the one below covers them all.
+// Rules that span several calls. Each is a function that makes those calls, is named for the rule
+// and claims it. This module is only here for its proofs, and the package's users can't import it.
+// Each block's rules are in a part in proved/, and the one below covers every block.
 
 must be proved
 
@@ -12,10 +12,16 @@ import ./blocks {
 }
 import ./src/fixed { saturate }
 
-// A scan also does arithmetic, reads its blocks and may replace one.
-// None of that touches the heap either. Add any new `pub fn` here, unless it has these claims
-// itself.
-pub fn do_the_rest_of_a_scan(a: Fixed, b: Fixed, n: Int, delay_ms: u32, settings: PidSettings) {
+// Each block's updates claim that they never touch the heap. Nor does the rest of a scan, which
+// does arithmetic, reads its blocks and may replace one. Add any new `pub fn` here, unless it has
+// these claims itself.
+pub fn other_calls_never_touch_heap(
+  a: Fixed,
+  b: Fixed,
+  n: Int,
+  delay_ms: u32,
+  settings: PidSettings,
+) {
   claim never allocates
   claim never frees
 

@@ -4,7 +4,7 @@ part of proved
 
 // Whatever came before, a manual scan gives its position, as far as the limits allow, and handing
 // back to automatic control doesn't move the output at all.
-pub fn hand_over(
+pub fn handover_never_bumps_output(
   edit pid: Pid,
   elapsed_ms: u32,
   setpoint: Fixed,
@@ -19,7 +19,7 @@ pub fn hand_over(
 
 // A PI heater with nothing in its integral is held off by hand, at any setpoint, and then handed
 // back. It stays off for as long as it's too hot, whatever the setpoint is by then.
-pub fn hold_off_and_hand_back(
+pub fn heater_held_off_stays_off(
   edit pid: Pid,
   manual: (u32, Fixed, Fixed),
   scans: [(u32, Fixed, Fixed)],
@@ -41,7 +41,7 @@ pub fn hold_off_and_hand_back(
 
 // A derivative never changes what a manual scan stores in the integral. Two PIDs store the same,
 // whatever their kd, their filters and their earlier measurements.
-pub fn vary_derivative(
+pub fn manual_integral_ignores_derivative(
   edit first: Pid,
   edit second: Pid,
   elapsed_ms: u32,
@@ -61,7 +61,7 @@ pub fn vary_derivative(
 
 // After a scan of either kind and any number of retunes, the output is just what each one's limits
 // left of it, and the next automatic scan starts from exactly there.
-pub fn retune_and_resume(
+pub fn retunes_never_bump_output(
   edit pid: Pid,
   elapsed_ms: u32,
   setpoint: Fixed,
@@ -89,7 +89,7 @@ pub fn retune_and_resume(
 
 // A slip of the gains, the filter or the balance time that's put right before the next scan does no
 // harm, if the output is between its limits. With no balance, it leaves no trace at all.
-pub fn undo_retune(edit pid: Pid, settings: PidSettings, slip: PidSettings) {
+pub fn retune_can_be_undone(edit pid: Pid, settings: PidSettings, slip: PidSettings) {
   proved require pid.has_settings(settings)
   require pid.output_limits.low < pid.output() < pid.output_limits.high
   require slip.output_limits == settings.output_limits
@@ -103,7 +103,7 @@ pub fn undo_retune(edit pid: Pid, settings: PidSettings, slip: PidSettings) {
 
 // However time is cut into automatic scans, and whatever their inputs, a balance follows a straight
 // line, and is gone once its time has passed.
-pub fn wait_for_balance(edit pid: Pid, scans: [(u32, Fixed, Fixed)]) {
+pub fn balance_fades_in_straight_line(edit pid: Pid, scans: [(u32, Fixed, Fixed)]) {
   spec waited_ms = scans.sum(scan => scan.0)
 
   claim pid.exact_balance() == (old pid).balance_in(waited_ms)

@@ -2,41 +2,41 @@
 
 part of proved
 
-// A PID that's only given a `start` jumps from it by kp × error, before any time has passed.
-pub fn take_over(
+// A new PID's first scan jumps from its `start` by kp × error, before any time has passed.
+pub fn first_scan_jumps_from_start(
   settings: PidSettings,
-  position: Fixed,
+  start: Fixed,
   setpoint: Fixed,
   measurement: Fixed,
 ) -> Fixed {
   spec limits = settings.output_limits
-  spec integral = (settings.integral_limits else limits).clamp(position).raw
+  spec integral = (settings.integral_limits else limits).clamp(start).raw
   spec jump = settings.kp.times(setpoint.minus(measurement)).raw
 
   claim result.raw == max(limits.low.raw, min(integral + jump, limits.high.raw))
 
-  var pid = Pid(settings, start: position)
+  var pid = Pid(settings, start)
   pid.update(0, setpoint, measurement)
 }
 
-// With no error, it takes over without a bump from any position that's within its limits.
-pub fn take_over_at_setpoint(
+// With no error, a first scan of any length gives any `start` that's within the limits.
+pub fn first_scan_at_setpoint_keeps_start(
   settings: PidSettings,
-  position: Fixed,
+  start: Fixed,
   elapsed_ms: u32,
   setpoint: Fixed,
 ) -> Fixed {
-  require settings.output_limits.clamp(position) == position
-  require (settings.integral_limits else settings.output_limits).clamp(position) == position
-  claim result == position
+  require settings.output_limits.clamp(start) == start
+  require (settings.integral_limits else settings.output_limits).clamp(start) == start
+  claim result == start
 
-  var pid = Pid(settings, start: position)
+  var pid = Pid(settings, start)
   pid.update(elapsed_ms, setpoint, setpoint)
 }
 
 // Once a PI controller's output is pinned with no balance left, more of the same error adds nothing
 // to its integral.
-pub fn pin_and_wait(
+pub fn pinned_output_stops_integral(
   edit pid: Pid,
   scans: u32,
   elapsed_ms: u32,
@@ -65,7 +65,12 @@ pub fn pin_and_wait(
 
 // Whatever came before, a PI heater comes off full power in the first scan that's too hot, and off
 // its lowest power in the first that's too cold, so long as that scan leaves no balance.
-pub fn reverse_error(edit pid: Pid, elapsed_ms: u32, setpoint: Fixed, measurement: Fixed) -> Fixed {
+pub fn output_leaves_limit_when_error_turns(
+  edit pid: Pid,
+  elapsed_ms: u32,
+  setpoint: Fixed,
+  measurement: Fixed,
+) -> Fixed {
   spec limits = old pid.output_limits
   spec push = (old pid.kp).times(setpoint.minus(measurement)).raw
 
@@ -79,7 +84,7 @@ pub fn reverse_error(edit pid: Pid, elapsed_ms: u32, setpoint: Fixed, measuremen
 
 // With a ki of 0, nothing could ever take an offset out of the integral again. So no scan of either
 // kind puts one there, and it keeps its start.
-pub fn run_without_ki(edit pid: Pid, scans: [(u32, Fixed, Fixed, Fixed?)]) {
+pub fn integral_never_moves_without_ki(edit pid: Pid, scans: [(u32, Fixed, Fixed, Fixed?)]) {
   require pid.ki().raw == 0
   claim pid.integral() == (old pid).integral()
 
@@ -93,7 +98,7 @@ pub fn run_without_ki(edit pid: Pid, scans: [(u32, Fixed, Fixed, Fixed?)]) {
 }
 
 // A PID has no derivative until its measurement changes, whatever that is at first.
-pub fn start_steady(
+pub fn steady_measurement_has_no_derivative(
   settings: PidSettings,
   start: Fixed,
   measurement: Fixed,
@@ -113,7 +118,7 @@ pub fn start_steady(
 
 // With no filter, a PID's derivative is -kd times the measurement's change per second since the
 // last scan, however long ago that was.
-pub fn measure_twice(
+pub fn unfiltered_derivative_follows_slope(
   edit pid: Pid,
   setpoint: Fixed,
   first_ms: u32,
@@ -132,7 +137,11 @@ pub fn measure_twice(
 
 // A new setpoint never kicks the actuator through the derivative. Two PIDs that differ only in
 // their setpoints have the same derivative in every scan.
-pub fn vary_setpoint(pid: Pid, setpoint: Fixed, scans: [(u32, Fixed, Fixed)]) -> Bool {
+pub fn derivative_ignores_setpoint(
+  pid: Pid,
+  setpoint: Fixed,
+  scans: [(u32, Fixed, Fixed)],
+) -> Bool {
   claim result
 
   var steady = pid, varied = pid

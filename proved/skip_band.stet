@@ -1,11 +1,16 @@
-// Rules for a rate limiter's skip band.
+// Rules for a rate limiter's skip band. They measure time in the steps that the limit allows, so a
+// crossing takes as many as the band is wide.
 
 part of proved
 
-// Whatever the inputs, a drive never turns round inside its band. Returns whether it did.
-pub fn turns_in_band(edit limiter: RateLimiter, band: Limits, scans: [(u32, Fixed)]) -> Bool {
+// Whatever the inputs, a drive never turns round inside its band.
+pub fn drive_never_turns_round_in_band(
+  edit limiter: RateLimiter,
+  band: Limits,
+  scans: [(u32, Fixed)],
+) -> Bool {
   require limiter.skip_band == band
-  claim not result
+  claim result
 
   var has_risen = false, has_fallen = false
   for (elapsed_ms, input) in scans {
@@ -16,25 +21,30 @@ pub fn turns_in_band(edit limiter: RateLimiter, band: Limits, scans: [(u32, Fixe
     output = limiter.update(elapsed_ms, input)
     if output > before { has_risen = true }
     if output < before { has_fallen = true }
-    if has_risen and has_fallen { return true }
+    if has_risen and has_fallen { return false }
 
     // It's free to go either way from an edge, or beyond one.
     if not (band.low < output < band.high) { (has_risen, has_fallen) = (false, false) }
   }
 
-  false
+  true
 }
 
-// Whatever the inputs, a drive never stays inside its band for as long as the limit takes to cross
-// it. Returns the steps that were allowed in the last run of scans that began and ended inside.
-pub fn stay_in_band(edit limiter: RateLimiter, band: Limits, scans: [(u32, Fixed)]) -> i128 {
+// Whatever the inputs, no single stay inside the band lasts as long as a crossing, though there may
+// be any number of stays. Returns the steps that were allowed in the last run of scans that began
+// and ended inside.
+pub fn no_stay_in_band_outlasts_a_crossing(
+  edit limiter: RateLimiter,
+  band: Limits,
+  scans: [(u32, Fixed)],
+) -> i128 {
   require limiter.skip_band == band and band.low < band.high
   claim result < band.high.raw - band.low.raw
 
-  var steps_inside: i128 = 0
+  var this_stay: i128 = 0
   for (elapsed_ms, input) in scans {
     // It has come at least that far from the edge behind it.
-    invariant steps_inside
+    invariant this_stay
       <= if limiter.crossing_to() == band.high {
         limiter.output().raw - band.low.raw
       } else if limiter.crossing_to() == band.low {
@@ -46,17 +56,21 @@ pub fn stay_in_band(edit limiter: RateLimiter, band: Limits, scans: [(u32, Fixed
     was_inside = band.low < limiter.output() < band.high
     output = limiter.update(elapsed_ms, input)
     if was_inside and band.low < output < band.high {
-      steps_inside += i128(limiter.limit.raw) * elapsed_ms / 1000
+      this_stay += i128(limiter.limit.raw) * elapsed_ms / 1000
     } else {
-      steps_inside = 0
+      this_stay = 0
     }
   }
 
-  steps_inside
+  this_stay
 }
 
 // However an input wavers inside the band, an output that's outside it stays on its own side.
-pub fn waver_in_band(edit limiter: RateLimiter, band: Limits, scans: [(u32, Fixed)]) {
+pub fn inputs_in_band_never_start_a_crossing(
+  edit limiter: RateLimiter,
+  band: Limits,
+  scans: [(u32, Fixed)],
+) {
   spec start = (old limiter).output()
 
   require limiter.skip_band == band
@@ -67,9 +81,10 @@ pub fn waver_in_band(edit limiter: RateLimiter, band: Limits, scans: [(u32, Fixe
   for (elapsed_ms, input) in scans { _ = limiter.update(elapsed_ms, input) }
 }
 
-// A steady input takes the drive through its band at most once, after any crossing that leads away
-// from it. Returns the steps that were allowed in all of the scans that began and ended inside.
-pub fn time_in_band(
+// With a steady input, all of the stays together don't last as long as a crossing, after any
+// crossing that leads away from that input. Returns the steps that were allowed in all of the scans
+// that began and ended inside.
+pub fn steady_input_crosses_band_at_most_once(
   edit limiter: RateLimiter,
   band: Limits,
   input: Fixed,
@@ -82,12 +97,12 @@ pub fn time_in_band(
   proved require not limiter.is_crossing_away_from(input)
   claim result < band.high.raw - band.low.raw
 
-  var steps_inside: i128 = 0
+  var all_stays: i128 = 0
   for elapsed_ms in scans_ms {
     // A steady input keeps one goal, so the output never turns round.
     invariant limiter.goal(input) == goal
     invariant min(start, goal) <= limiter.output().raw <= max(start, goal)
-    invariant steps_inside
+    invariant all_stays
       <= if start < goal {
         max(limiter.output().raw - band.low.raw, 0)
       } else {
@@ -97,11 +112,11 @@ pub fn time_in_band(
     was_inside = band.low < limiter.output() < band.high
     output = limiter.update(elapsed_ms, input)
     if was_inside and band.low < output < band.high {
-      steps_inside += i128(limiter.limit.raw) * elapsed_ms / 1000
+      all_stays += i128(limiter.limit.raw) * elapsed_ms / 1000
     }
   }
 
-  steps_inside
+  all_stays
 }
 
 // The whole steps that a rate limit allows in a scan.
@@ -109,7 +124,12 @@ spec fn allowance(limit: Fixed, elapsed_ms: u32) -> Int { limit.raw * elapsed_ms
 
 // A band never blocks the way. After any crossing that leads away from it, the output reaches a
 // steady input on either side, and is held up by no more than the limit takes to cross the band.
-pub fn ramp_past_band(edit limiter: RateLimiter, band: Limits, input: Fixed, scans_ms: [u32]) {
+pub fn band_never_blocks_steady_input(
+  edit limiter: RateLimiter,
+  band: Limits,
+  input: Fixed,
+  scans_ms: [u32],
+) {
   spec start = (old limiter).output().raw
   spec limit = old limiter.limit
   spec width = band.high.raw - band.low.raw
