@@ -1,39 +1,33 @@
-// Rules for a PID's manual scans and retunes, and the balance that they can leave.
+// Rules for a PID's manual scans and retunes, and the balance that they can leave. The types of
+// scan are in pid.stet, beside this file.
 
 part of proved
 
 // Whatever came before, a manual scan gives its position, as far as the limits allow, and handing
 // back to automatic control doesn't move the output at all.
-pub fn handover_never_bumps_output(
-  edit pid: Pid,
-  elapsed_ms: u32,
-  setpoint: Fixed,
-  measurement: Fixed,
-  position: Fixed,
-) -> (Fixed, Fixed) {
-  claim result.0 == (old pid.output_limits).clamp(position) and result.1 == result.0
+pub fn handover_never_bumps_output(edit pid: Pid, scan: PidScan, position: Fixed) -> Bool {
+  claim result
 
-  manual = pid.update_manual(elapsed_ms, setpoint, measurement, position)
-  (manual, pid.update(0, setpoint, measurement))
+  allowed = pid.output_limits.clamp(position)
+  manual = run_manual(edit pid, scan, position)
+  automatic = pid.update(0, scan.setpoint, scan.measurement)
+  manual == allowed and automatic == manual
 }
 
 // A PI heater with nothing in its integral is held off by hand, at any setpoint, and then handed
 // back. It stays off for as long as it's too hot, whatever the setpoint is by then.
-pub fn heater_held_off_stays_off(
-  edit pid: Pid,
-  manual: (u32, Fixed, Fixed),
-  scans: [(u32, Fixed, Fixed)],
-) -> Fixed {
+pub fn heater_held_off_stays_off(edit pid: Pid, manual: PidScan, scans: [PidScan]) -> Fixed {
   require pid.kp.raw >= 0 and pid.ki().raw >= 0 and pid.kd.raw == 0
   require pid.integral() <= pid.output_limits.low
-  proved require every scan in scans { scan.1 < scan.2 }
+  proved require every scan in scans { scan.measurement > scan.setpoint }
   claim result == old pid.output_limits.low
 
-  var output = pid.update_manual(manual.0, manual.1, manual.2, position: pid.output_limits.low)
-  for (elapsed_ms, setpoint, measurement) in scans {
+  off = pid.output_limits.low
+  var output = run_manual(edit pid, manual, position: off)
+  for scan in scans {
     invariant pid.integral() <= pid.output_limits.low and pid.exact_balance() <= 0
 
-    output = pid.update(elapsed_ms, setpoint, measurement)
+    output = run_automatic(edit pid, scan)
   }
 
   output
@@ -44,9 +38,7 @@ pub fn heater_held_off_stays_off(
 pub fn manual_integral_ignores_derivative(
   edit first: Pid,
   edit second: Pid,
-  elapsed_ms: u32,
-  setpoint: Fixed,
-  measurement: Fixed,
+  scan: PidScan,
   position: Fixed,
 ) {
   require first.kp == second.kp and first.ki() == second.ki()
@@ -55,36 +47,25 @@ pub fn manual_integral_ignores_derivative(
   require first.integral() == second.integral()
   claim first.integral() == second.integral()
 
-  _ = first.update_manual(elapsed_ms, setpoint, measurement, position)
-  _ = second.update_manual(elapsed_ms, setpoint, measurement, position)
+  _ = run_manual(edit first, scan, position)
+  _ = run_manual(edit second, scan, position)
 }
 
 // After a scan of either kind and any number of retunes, the output is just what each one's limits
 // left of it, and the next automatic scan starts from exactly there.
-pub fn retunes_never_bump_output(
-  edit pid: Pid,
-  elapsed_ms: u32,
-  setpoint: Fixed,
-  measurement: Fixed,
-  position: Fixed?,
-  tunings: [PidSettings],
-) -> Bool {
+pub fn retunes_never_bump_output(edit pid: Pid, last: EitherScan, tunings: [PidSettings]) -> Bool {
   claim result
 
-  var output = if position is some(manual) {
-    pid.update_manual(elapsed_ms, setpoint, measurement, manual)
-  } else {
-    pid.update(elapsed_ms, setpoint, measurement)
-  }
-
+  scan = last.inputs()
+  var output = run_either(edit pid, last)
   for settings in tunings {
-    invariant pid.output() == output and pid.last_error() == setpoint.minus(measurement)
+    invariant pid.output() == output and pid.last_error() == scan.setpoint.minus(scan.measurement)
 
     pid.retune(settings)
     output = settings.output_limits.clamp(output)
   }
 
-  pid.output() == output and pid.update(0, setpoint, measurement) == output
+  pid.output() == output and pid.update(0, scan.setpoint, scan.measurement) == output
 }
 
 // A slip of the gains, the filter or the balance time that's put right before the next scan does no
@@ -103,15 +84,15 @@ pub fn retune_can_be_undone(edit pid: Pid, settings: PidSettings, slip: PidSetti
 
 // However time is cut into automatic scans, and whatever their inputs, a balance follows a straight
 // line, and is gone once its time has passed.
-pub fn balance_fades_in_straight_line(edit pid: Pid, scans: [(u32, Fixed, Fixed)]) {
-  spec waited_ms = scans.sum(scan => scan.0)
+pub fn balance_fades_in_straight_line(edit pid: Pid, scans: [PidScan]) {
+  spec waited_ms = scans.sum(scan => scan.elapsed_ms)
 
   claim pid.exact_balance() == (old pid).balance_in(waited_ms)
   claim if waited_ms >= (old pid).fade_left_ms() { pid.balance().raw == 0 }
 
-  for at, (elapsed_ms, setpoint, measurement) in scans {
-    invariant pid.has_faded_from(old pid, scans[..at].sum(scan => scan.0))
+  for at, scan in scans {
+    invariant pid.has_faded_from(old pid, scans[..at].sum(earlier => earlier.elapsed_ms))
 
-    _ = pid.update(elapsed_ms, setpoint, measurement)
+    _ = run_automatic(edit pid, scan)
   }
 }

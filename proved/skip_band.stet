@@ -3,22 +3,25 @@
 
 part of proved
 
+// What a rate limiter is given in every scan.
+pub data LimiterScan { elapsed_ms: u32, input: Fixed }
+
 // Whatever the inputs, a drive never turns round inside its band.
 pub fn drive_never_turns_round_in_band(
   edit limiter: RateLimiter,
   band: Limits,
-  scans: [(u32, Fixed)],
+  scans: [LimiterScan],
 ) -> Bool {
   require limiter.skip_band == band
   claim result
 
   var has_risen = false, has_fallen = false
-  for (elapsed_ms, input) in scans {
+  for scan in scans {
     invariant if has_risen { limiter.crossing_to() == band.high }
     invariant if has_fallen { limiter.crossing_to() == band.low }
 
     before = limiter.output()
-    output = limiter.update(elapsed_ms, input)
+    output = limiter.update(scan.elapsed_ms, scan.input)
     if output > before { has_risen = true }
     if output < before { has_fallen = true }
     if has_risen and has_fallen { return false }
@@ -36,13 +39,13 @@ pub fn drive_never_turns_round_in_band(
 pub fn no_stay_in_band_outlasts_a_crossing(
   edit limiter: RateLimiter,
   band: Limits,
-  scans: [(u32, Fixed)],
+  scans: [LimiterScan],
 ) -> i128 {
   require limiter.skip_band == band and band.low < band.high
   claim result < band.high.raw - band.low.raw
 
   var this_stay: i128 = 0
-  for (elapsed_ms, input) in scans {
+  for scan in scans {
     // It has come at least that far from the edge behind it.
     invariant this_stay
       <= if limiter.crossing_to() == band.high {
@@ -54,9 +57,9 @@ pub fn no_stay_in_band_outlasts_a_crossing(
       }
 
     was_inside = band.low < limiter.output() < band.high
-    output = limiter.update(elapsed_ms, input)
+    output = limiter.update(scan.elapsed_ms, scan.input)
     if was_inside and band.low < output < band.high {
-      this_stay += i128(limiter.limit.raw) * elapsed_ms / 1000
+      this_stay += i128(limiter.limit.raw) * scan.elapsed_ms / 1000
     } else {
       this_stay = 0
     }
@@ -69,16 +72,16 @@ pub fn no_stay_in_band_outlasts_a_crossing(
 pub fn inputs_in_band_never_start_a_crossing(
   edit limiter: RateLimiter,
   band: Limits,
-  scans: [(u32, Fixed)],
+  scans: [LimiterScan],
 ) {
   spec start = (old limiter).output()
 
   require limiter.skip_band == band
-  proved require every scan in scans { band.low < scan.1 < band.high }
+  proved require every scan in scans { band.low < scan.input < band.high }
   claim if start <= band.low { start <= limiter.output() <= band.low }
   claim if start >= band.high { start >= limiter.output() >= band.high }
 
-  for (elapsed_ms, input) in scans { _ = limiter.update(elapsed_ms, input) }
+  for scan in scans { _ = limiter.update(scan.elapsed_ms, scan.input) }
 }
 
 // With a steady input, all of the stays together don't last as long as a crossing, after any
