@@ -1,6 +1,7 @@
-// A PID controller whose integral doesn't wind up.
+// A PID controller whose integral doesn't wind up. The controller is all in this file. Its parts
+// have `advance` and `advance_manual`, the lemmas behind them, and the terms that claims use.
 
-part pid_proofs
+part pid_advance, pid_proofs, pid_specs
 
 import ./balance { Balance }
 import ./fixed { Fixed, saturate, saturated }
@@ -188,141 +189,6 @@ pub fn Pid.update_manual(
   output
 }
 
-// Runs many identical automatic scans, and returns the output. Until the derivative has died away,
-// it has to take them one at a time. That's up to two scans with no filter, and with one, up to
-// about 45 × (filter_ms / elapsed_ms + 1). It also does while a balance fades, which is up to the
-// fade's time left / elapsed_ms, rounded up. The rest take constant time.
-pub fn Pid.advance(
-  edit self,
-  scans: u32,
-  elapsed_ms: u32,
-  setpoint: Fixed,
-  measurement: Fixed,
-) -> Fixed {
-  claim same as Pid.scan_by_scan
-  claim never allocates
-  claim never frees
-
-  spec most_single_scans =
-    max(most_scans_to_settle(@filter_ms(), elapsed_ms), @fader.scans_left(elapsed_ms))
-
-  var done: u32 = 0
-  while done < scans and not @is_settled(elapsed_ms, measurement) {
-    invariant done <= scans and self == Pid.scan_by_scan.after(done).self
-    invariant done + @slope.scans_left(elapsed_ms, measurement) <= most_single_scans
-    invariant done + @fader.scans_left(elapsed_ms) <= most_single_scans
-
-    spec before = @slope
-    _ = @update(elapsed_ms, setpoint, measurement)
-    proof if not before.is_settled(elapsed_ms, measurement) {
-      one_scan_closer(before, @slope, elapsed_ms, measurement)
-    }
-
-    done += 1
-  }
-
-  // However many scans were asked for, no more than these were run singly.
-  prove done <= most_single_scans
-  if done == scans { return @output() }
-
-  // Only the integral changes from here on, so the other scans add up to one long scan.
-  spec error = setpoint.minus(measurement)
-  spec change = @ki().times(error).raw * elapsed_ms
-  prove every i in Int(done) + 1..Int(scans) + 1 {
-    Pid.scan_by_scan.after(i).self.is_after_steady_scans(self, error, (i - done) * change)
-  } by {
-    one_more_steady_scan(
-      self,
-      Pid.scan_by_scan.after(i - 1).self,
-      elapsed_ms,
-      setpoint,
-      measurement,
-      (i - 1 - done) * change,
-    )
-  }
-
-  spec settled = self
-  rest_ms = u64(scans - done) * elapsed_ms
-  @measure(elapsed_ms, setpoint, measurement)
-  @integrate(rest_ms)
-  prove @ki().times(error).raw * rest_ms == (scans - done) * change
-  prove @is_after_steady_scans(settled, error, (scans - done) * change)
-  prove self == Pid.scan_by_scan.after(scans).self by {
-    // Without this, the search takes many seconds.
-    steady_scans_end_alike(
-      self,
-      Pid.scan_by_scan.after(scans).self,
-      settled,
-      error,
-      (scans - done) * change,
-    )
-  }
-
-  @output()
-}
-
-fn Pid.scan_by_scan(
-  edit self,
-  scans: u32,
-  elapsed_ms: u32,
-  setpoint: Fixed,
-  measurement: Fixed,
-) -> Fixed {
-  for _ in 0..scans { _ = @update(elapsed_ms, setpoint, measurement) }
-  @output()
-}
-
-// Runs many identical manual scans, and returns the output. Like `advance`, it takes them one at a
-// time until the derivative has died away, but it never waits for a balance.
-pub fn Pid.advance_manual(
-  edit self,
-  scans: u32,
-  elapsed_ms: u32,
-  setpoint: Fixed,
-  measurement: Fixed,
-  position: Fixed,
-) -> Fixed {
-  claim same as Pid.manual_scan_by_scan
-  claim never allocates
-  claim never frees
-
-  var done: u32 = 0
-  while done < scans {
-    invariant done <= scans and self == Pid.manual_scan_by_scan.after(done).self
-    invariant done == 0 or not @slope.is_settled(elapsed_ms, measurement)
-    invariant done + @slope.scans_left(elapsed_ms, measurement)
-      <= most_scans_to_settle(@filter_ms(), elapsed_ms)
-
-    spec before = @slope
-    _ = @update_manual(elapsed_ms, setpoint, measurement, position)
-    done += 1
-
-    // The integral is now where these inputs need it, so the rest would repeat this scan.
-    if @slope.is_settled(elapsed_ms, measurement) { break }
-    proof one_scan_closer(before, @slope, elapsed_ms, measurement)
-  }
-
-  // However many scans were asked for, only a few were run.
-  prove done <= most_scans_to_settle(@filter_ms(), elapsed_ms)
-  prove every i in Int(done)..Int(scans) + 1 { Pid.manual_scan_by_scan.after(i).self == self }
-  @output()
-}
-
-fn Pid.manual_scan_by_scan(
-  edit self,
-  scans: u32,
-  elapsed_ms: u32,
-  setpoint: Fixed,
-  measurement: Fixed,
-  position: Fixed,
-) -> Fixed {
-  for _ in 0..scans {
-    _ = @update_manual(elapsed_ms, setpoint, measurement, position)
-  }
-
-  @output()
-}
-
 // Changes all of the settings between two scans. The output stays as it was, as far as the new
 // limits allow. The same settings change nothing, so it's safe to call this in every scan.
 pub fn Pid.retune(edit self, settings: PidSettings) {
@@ -359,11 +225,6 @@ pub fn Pid.retune(edit self, settings: PidSettings) {
   @proportional = @kp.times(@error)
   @derivative = @kd.times(@slope.per_second).negated()
   @hold(output)
-}
-
-// Whether this scan would leave the slope and the balance alone, however often it's repeated.
-fn Pid.is_settled(self, elapsed_ms: u32, measurement: Fixed) -> Bool {
-  @slope.is_settled(elapsed_ms, measurement) and @fader.is_settled(elapsed_ms)
 }
 
 // Works out the proportional term and the derivative, as every scan does.
@@ -410,72 +271,4 @@ inline fn Pid.hold(edit self, output: Fixed) {
 // The part of the output that doesn't come from the integral, in steps.
 inline fn Pid.direct_terms(self) -> i128 {
   i128(@proportional.raw) + @derivative.raw + @fader.steps
-}
-
-// The same, for claims.
-spec fn Pid.other_terms(self) -> Int { @proportional.raw + @derivative.raw + @fader.steps }
-
-// The exact sum of the terms, in steps, before it's clamped.
-pub spec fn Pid.demand(self) -> Int { @other_terms() + @integral().raw }
-
-pub spec fn Pid.last_error(self) -> Fixed { @error }
-pub spec fn Pid.exact_balance(self) -> Int { @fader.steps }
-pub spec fn Pid.fade_left_ms(self) -> Int { @fader.left_ms }
-
-// Where the present fade's straight line gets to, after this much more time.
-pub spec fn Pid.balance_in(self, time_ms: Int) -> Int {
-  @fader.start * max(@fader.left_ms - time_ms, 0) / @fader.fade_ms
-}
-
-pub spec fn Pid.has_faded_from(self, earlier: Pid, time_ms: Int) -> Bool {
-  @fader.is_after(earlier.fader, time_ms)
-}
-
-// Whether no balance that's nearer to this one would give the same output.
-spec fn Pid.has_balance_nearest(self, steps: Int) -> Bool {
-  every other: Int {
-    if @clamp_output(@demand() - @fader.steps + other) == @output().raw {
-      (@fader.steps - steps).abs() <= (other - steps).abs()
-    }
-  }
-}
-
-spec fn Pid.clamp_output(self, steps: Int) -> Int {
-  max(@output_limits.low.raw, min(steps, @output_limits.high.raw))
-}
-
-spec fn Pid.clamp_integral(self, steps: Int) -> Int {
-  max(@integral_limits().low.raw, min(steps, @integral_limits().high.raw))
-}
-
-pub spec fn Pid.has_settings(self, settings: PidSettings) -> Bool {
-  @kp == settings.kp
-    and @ki() == settings.ki
-    and @kd == settings.kd
-    and @filter_ms() == settings.filter_ms
-    and @output_limits == settings.output_limits
-    and @integral_limits() == (settings.integral_limits else settings.output_limits)
-    and @balance_ms == settings.balance_ms
-}
-
-pub spec fn Pid.has_settings_of(self, other: Pid) -> Bool {
-  @kp == other.kp
-    and @ki() == other.ki()
-    and @kd == other.kd
-    and @filter_ms() == other.filter_ms()
-    and @output_limits == other.output_limits
-    and @integral_limits() == other.integral_limits()
-    and @balance_ms == other.balance_ms
-}
-
-// Whether the two have the same derivative, and all that the next one is worked out from.
-pub spec fn Pid.has_derivative_of(self, other: Pid) -> Bool {
-  @kd == other.kd and @slope == other.slope and @derivative == other.derivative
-}
-
-// Whether it has no slope, and no earlier measurement that differs from this one.
-pub spec fn Pid.has_only_measured(self, measurement: Fixed) -> Bool {
-  @derivative.raw == 0
-    and @slope.per_second.raw == 0
-    and (@slope.previous else measurement) == measurement
 }
