@@ -28,6 +28,8 @@ pub data PidSettings {
   balance_ms: u32 = 10_000,
 }
 
+fn PidSettings.integral_clamp(self) -> Limits { @integral_limits else @output_limits }
+
 // The output is the sum of the terms, clamped to the output's limits.
 pub type Pid {
   pub readonly kp: Fixed,
@@ -39,10 +41,11 @@ pub type Pid {
   pub readonly derivative: Fixed = Fixed.zero(),
   integrator: Integrator,
   slope: Slope,
-  fader: Balance = Balance.zero(),
+  balance: Balance = Balance.zero(),
   // The latest scan's error, which a retune needs.
   error: Fixed = Fixed.zero(),
 }
+  // This always holds, so a scan only has to claim its error and its slope.
   claim @proportional == @kp.times(@error) and @derivative == @kd.times(@slope.per_second).negated()
 
 Pid is Equal
@@ -60,13 +63,12 @@ pub fn Pid.new(settings: PidSettings, start: Fixed = Fixed.zero()) -> Pid {
   claim result.error.raw == 0
   claim result.output() == settings.output_limits.clamp(result.integral())
 
-  integral_limits = settings.integral_limits else settings.output_limits
   Pid {
     kp: settings.kp,
     kd: settings.kd,
     output_limits: settings.output_limits,
     balance_ms: settings.balance_ms,
-    integrator: Integrator(settings.ki, integral_limits, start),
+    integrator: Integrator(settings.ki, settings.integral_clamp(), start),
     slope: Slope(settings.filter_ms),
   }
 }
@@ -85,9 +87,9 @@ pub fn Pid.integral(self) -> Fixed {
 // Returns the fourth term: what it took to hold the output in the last manual scan or retune, less
 // what has faded since. It saturates here, but the output is made from its exact value.
 pub fn Pid.balance(self) -> Fixed {
-  claim result.raw == saturated(@fader.steps)
+  claim result.raw == saturated(@balance.steps)
 
-  saturate(@fader.steps)
+  saturate(@balance.steps)
 }
 
 pub fn Pid.output(self) -> Fixed {
@@ -103,12 +105,11 @@ pub fn Pid.update(edit self, elapsed_ms: u32, setpoint: Fixed, measurement: Fixe
   spec unpinned_total = old @integrator.total + (old self).ki().times(error).raw * elapsed_ms
 
   claim result == @output() and @output_limits.low.raw <= result.raw <= @output_limits.high.raw
-  claim @proportional == @kp.times(error) and @derivative == @kd.times(@slope.per_second).negated()
   claim @error == error and @slope.is_after_scan(old @slope, elapsed_ms, measurement)
-  claim @fader.is_after(old @fader, elapsed_ms)
+  claim @balance.is_after(old @balance, elapsed_ms)
 
   // The balance never grows or changes sign.
-  claim min(old @fader.steps, 0) <= @fader.steps <= max(old @fader.steps, 0)
+  claim min(old @balance.steps, 0) <= @balance.steps <= max(old @balance.steps, 0)
 
   // The integral never asks for more than the output can give, so it stops once that's pinned.
   claim if @integral().raw > before { @demand() <= @output_limits.high.raw }
@@ -134,12 +135,12 @@ pub fn Pid.update(edit self, elapsed_ms: u32, setpoint: Fixed, measurement: Fixe
     @integral() == @integral_limits().low or result == @output_limits.low
   }
 
-  claim @has_settings_of(old self)
+  claim @settings() == (old self).settings()
   claim never allocates
   claim never frees
 
   @measure(elapsed_ms, setpoint, measurement)
-  @fader.fade(elapsed_ms)
+  @balance.fade(elapsed_ms)
   @integrate(elapsed_ms)
   @output()
 }
@@ -153,12 +154,11 @@ pub fn Pid.update_manual(
   measurement: Fixed,
   position: Fixed,
 ) -> Fixed {
-  spec error = setpoint.minus(measurement)
   spec before = (old self).integral().raw
 
   claim result == @output() and result == @output_limits.clamp(position)
-  claim @proportional == @kp.times(error) and @derivative == @kd.times(@slope.per_second).negated()
-  claim @error == error and @slope.is_after_scan(old @slope, elapsed_ms, measurement)
+  claim @error == setpoint.minus(measurement)
+  claim @slope.is_after_scan(old @slope, elapsed_ms, measurement)
 
   // The integral only moves if it and the proportional term don't give the output, and then as far
   // as it takes, within its clamp. With a ki of 0, it doesn't move. It keeps no fraction of a step.
@@ -171,20 +171,23 @@ pub fn Pid.update_manual(
     }
 
   // The balance is a new one, and none that's nearer to 0 would give the output.
-  claim @fader == Balance(@fader.steps, @balance_ms) and @has_balance_nearest(0)
+  claim @balance == Balance(@balance.steps, @balance_ms) and @has_balance_nearest(0)
 
   // Holding the output at a limit never stores anything that would push it off that limit.
-  claim if result == @output_limits.low { @integral().raw <= before and @fader.steps <= 0 }
-  claim if result == @output_limits.high { @integral().raw >= before and @fader.steps >= 0 }
+  claim if result == @output_limits.low { @integral().raw <= before and @balance.steps <= 0 }
+  claim if result == @output_limits.high { @integral().raw >= before and @balance.steps >= 0 }
 
-  claim @has_settings_of(old self)
+  claim @settings() == (old self).settings()
   claim never allocates
   claim never frees
 
   @measure(elapsed_ms, setpoint, measurement)
   output = @output_limits.clamp(position)
   @integrator.reset(@integral_for(output))
-  @fader = Balance.zero()
+
+  // `hold` leaves a balance alone if the output is already right. Clearing it first gives the one
+  // that's nearest to 0, with a new fade, and not an old one that a limit happens to hide.
+  @balance = Balance.zero()
   @hold(output)
   output
 }
@@ -204,12 +207,12 @@ pub fn Pid.retune(edit self, settings: PidSettings) {
   claim @integrator.total == kept_total
 
   // The balance changes as little as it takes, and its fade only starts again if it does change.
-  claim @has_balance_nearest(old @fader.steps)
-  claim @fader
-    == if @fader.steps == old @fader.steps {
-      old @fader
+  claim @has_balance_nearest(old @balance.steps)
+  claim @balance
+    == if @balance.steps == old @balance.steps {
+      old @balance
     } else {
-      Balance(@fader.steps, @balance_ms)
+      Balance(@balance.steps, @balance_ms)
     }
 
   claim never allocates
@@ -221,22 +224,27 @@ pub fn Pid.retune(edit self, settings: PidSettings) {
   @output_limits = settings.output_limits
   @balance_ms = settings.balance_ms
   @slope.set_filter(settings.filter_ms)
-  @integrator.retune(settings.ki, settings.integral_limits else settings.output_limits)
-  @proportional = @kp.times(@error)
-  @derivative = @kd.times(@slope.per_second).negated()
+  @integrator.retune(settings.ki, settings.integral_clamp())
+  (@proportional, @derivative) = apply_gains(@kp, @error, @kd, @slope)
   @hold(output)
 }
 
-// Works out the proportional term and the derivative, as every scan does.
+// Takes in a scan's inputs, as both kinds of scan do first.
 inline fn Pid.measure(edit self, elapsed_ms: u32, setpoint: Fixed, measurement: Fixed) {
   @slope.update(elapsed_ms, measurement)
   @error = setpoint.minus(measurement)
-  @proportional = @kp.times(@error)
-  @derivative = @kd.times(@slope.per_second).negated()
+  (@proportional, @derivative) = apply_gains(@kp, @error, @kd, @slope)
+}
+
+// Returns the proportional term and the derivative. This isn't a method, since a Pid can't be
+// passed on while those are out of date.
+inline fn apply_gains(kp: Fixed, error: Fixed, kd: Fixed, slope: Slope) -> (Fixed, Fixed) {
+  (kp.times(error), kd.times(slope.per_second).negated())
 }
 
 // Moves the integral, for an error that has lasted for a time.
 inline fn Pid.integrate(edit self, time_ms: u64) {
+  // The proof of `advance` builds on this.
   claim @is_after_steady_scans(old self, @error, @ki().times(@error).raw * time_ms)
 
   // These are the integrals at which the output would reach its limits.
@@ -265,10 +273,10 @@ inline fn Pid.hold(edit self, output: Fixed) {
   if @output() == output { return }
 
   steps = i128(output.raw) - @proportional.raw - @derivative.raw - @integral().raw
-  @fader = Balance(steps, @balance_ms)
+  @balance = Balance(steps, @balance_ms)
 }
 
 // The part of the output that doesn't come from the integral, in steps.
 inline fn Pid.direct_terms(self) -> i128 {
-  i128(@proportional.raw) + @derivative.raw + @fader.steps
+  i128(@proportional.raw) + @derivative.raw + @balance.steps
 }

@@ -19,13 +19,13 @@ pub fn Pid.advance(
   claim never frees
 
   spec most_single_scans =
-    max(most_scans_to_settle(@filter_ms(), elapsed_ms), @fader.scans_left(elapsed_ms))
+    max(most_scans_to_settle(@filter_ms(), elapsed_ms), @balance.scans_left(elapsed_ms))
 
   var done: u32 = 0
   while done < scans and not @is_settled(elapsed_ms, measurement) {
     invariant done <= scans and self == Pid.scan_by_scan.after(done).self
     invariant done + @slope.scans_left(elapsed_ms, measurement) <= most_single_scans
-    invariant done + @fader.scans_left(elapsed_ms) <= most_single_scans
+    invariant done + @balance.scans_left(elapsed_ms) <= most_single_scans
 
     spec before = @slope
     _ = @update(elapsed_ms, setpoint, measurement)
@@ -140,5 +140,5 @@ fn Pid.manual_scan_by_scan(
 
 // Whether this scan would leave the slope and the balance alone, however often it's repeated.
 fn Pid.is_settled(self, elapsed_ms: u32, measurement: Fixed) -> Bool {
-  @slope.is_settled(elapsed_ms, measurement) and @fader.is_settled(elapsed_ms)
+  @slope.is_settled(elapsed_ms, measurement) and @balance.is_settled(elapsed_ms)
 }

@@ -14,9 +14,9 @@ spec fn Pid.is_after_steady_scans(self, start: Pid, error: Fixed, change: Int) -
   highest =
     min(@integral_limits().high.raw * 1000, max(total, (@output_limits.high.raw - others) * 1000))
 
-  @has_settings_of(start)
+  @settings() == start.settings()
     and @slope == start.slope
-    and @fader == start.fader
+    and @balance == start.balance
     and @error == error
     and @proportional == start.kp.times(error)
     and @derivative == start.kd.times(start.slope.per_second).negated()

@@ -4,29 +4,29 @@
 part of pid
 
 // The terms other than the integral, in steps. This is the spec of `direct_terms`.
-spec fn Pid.other_terms(self) -> Int { @proportional.raw + @derivative.raw + @fader.steps }
+spec fn Pid.other_terms(self) -> Int { @proportional.raw + @derivative.raw + @balance.steps }
 
 // The exact sum of the terms, in steps, before it's clamped.
 pub spec fn Pid.demand(self) -> Int { @other_terms() + @integral().raw }
 
 pub spec fn Pid.last_error(self) -> Fixed { @error }
-pub spec fn Pid.exact_balance(self) -> Int { @fader.steps }
-pub spec fn Pid.fade_left_ms(self) -> Int { @fader.left_ms }
+pub spec fn Pid.exact_balance(self) -> Int { @balance.steps }
+pub spec fn Pid.fade_left_ms(self) -> Int { @balance.left_ms }
 
 // Where the present fade's straight line gets to, after this much more time.
 pub spec fn Pid.balance_in(self, time_ms: Int) -> Int {
-  @fader.start * max(@fader.left_ms - time_ms, 0) / @fader.fade_ms
+  @balance.start * max(@balance.left_ms - time_ms, 0) / @balance.fade_ms
 }
 
 pub spec fn Pid.has_faded_from(self, earlier: Pid, time_ms: Int) -> Bool {
-  @fader.is_after(earlier.fader, time_ms)
+  @balance.is_after(earlier.balance, time_ms)
 }
 
 // Whether no balance that's nearer to this one would give the same output.
 spec fn Pid.has_balance_nearest(self, steps: Int) -> Bool {
   every other: Int {
-    if @clamp_output(@demand() - @fader.steps + other) == @output().raw {
-      (@fader.steps - steps).abs() <= (other - steps).abs()
+    if @clamp_output(@demand() - @balance.steps + other) == @output().raw {
+      (@balance.steps - steps).abs() <= (other - steps).abs()
     }
   }
 }
@@ -39,24 +39,22 @@ spec fn Pid.clamp_integral(self, steps: Int) -> Int {
   max(@integral_limits().low.raw, min(steps, @integral_limits().high.raw))
 }
 
-pub spec fn Pid.has_settings(self, settings: PidSettings) -> Bool {
-  @kp == settings.kp
-    and @ki() == settings.ki
-    and @kd == settings.kd
-    and @filter_ms() == settings.filter_ms
-    and @output_limits == settings.output_limits
-    and @integral_limits() == (settings.integral_limits else settings.output_limits)
-    and @balance_ms == settings.balance_ms
+// Its present settings, with the integral's clamp spelled out.
+spec fn Pid.settings(self) -> PidSettings {
+  PidSettings {
+    kp: @kp,
+    ki: @ki(),
+    kd: @kd,
+    filter_ms: @filter_ms(),
+    output_limits: @output_limits,
+    integral_limits: @integral_limits(),
+    balance_ms: @balance_ms,
+  }
 }
 
-pub spec fn Pid.has_settings_of(self, other: Pid) -> Bool {
-  @kp == other.kp
-    and @ki() == other.ki()
-    and @kd == other.kd
-    and @filter_ms() == other.filter_ms()
-    and @output_limits == other.output_limits
-    and @integral_limits() == other.integral_limits()
-    and @balance_ms == other.balance_ms
+pub spec fn Pid.has_settings(self, settings: PidSettings) -> Bool {
+  integral_limits = settings.integral_limits else settings.output_limits
+  @settings() == PidSettings { ..settings, integral_limits }
 }
 
 // Whether the two have the same derivative, and all that the next one is worked out from.
