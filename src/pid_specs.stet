@@ -1,4 +1,4 @@
-// The terms in which a PID's claims are stated, here and in proved/. None of this is built. Some
+// The terms in which a PID's claims are stated, in src/ and proved/. None of this is built. Some
 // look like the controller's own helpers, and are kept apart so that one slip can't change both.
 
 part of pid

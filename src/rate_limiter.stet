@@ -1,4 +1,7 @@
-// A rate limiter, which turns a jump into a ramp.
+// A rate limiter, which turns a jump into a ramp. Its parts have the lemma behind `advance`, and
+// the terms that claims use, which include the specs of `target`, `is_inside` and `width`.
+
+part rate_limiter_proofs, rate_limiter_specs
 
 import ./fixed { Fixed, ms_per_second }
 import ./limits { Limits }
@@ -81,28 +84,35 @@ pub fn RateLimiter.advance(edit self, scans: u32, elapsed_ms: u32, input: Fixed)
   claim never frees
 
   steps = @steps_allowed(elapsed_ms)
-  var target = @target(input), done = 0
+  approach = @scans_before_stop(scans, steps)
+  prove every i in 0..Int(approach) + 1 {
+    RateLimiter.scan_by_scan.after(i).self.has_ramped_from(self, @target(input), i * steps)
+  }
 
-  // Only the first scan that could pass this edge may stop there, so that one is run singly.
-  if steps > 0 and @edge_to_stop_at(steps) is some(edge) {
-    approach = (i128(edge.raw) - @value.raw).abs() / steps
-    prove every i in 0..min(approach, scans) + 1 {
-      RateLimiter.scan_by_scan.after(i).self.has_ramped_from(self, target, i * steps)
-    }
+  // If none of the scans can stop at an edge, they're all one ramp.
+  if approach == scans {
+    @ramp(input, steps * scans)
+    return @value
+  }
 
-    if approach < scans {
-      @move_to(move_toward(@value, target, steps * approach))
-      _ = @update(elapsed_ms, input)
-      target = @target(input)
-      done = Int(approach) + 1
+  // Otherwise ramp up to the one that may, and run that singly. No later one can.
+  @ramp(input, steps * approach)
+  _ = @update(elapsed_ms, input)
+  done = approach + 1
+  prove @has_clear_way(input, steps)
+
+  // The rest are another ramp. It works out its target again, since a crossing that has just
+  // ended no longer keeps the output from turning back to the input.
+  prove every i in Int(done)..Int(scans) + 1 {
+    RateLimiter.scan_by_scan.after(i).self.has_ramped_from(self, @target(input), (i - done) * steps)
+  } by {
+    if i > done {
+      before = RateLimiter.scan_by_scan.after(i - 1).self
+      one_more_ramp_scan(self, before, elapsed_ms, input, (i - 1 - done) * steps)
     }
   }
 
-  prove every i in done..Int(scans) + 1 {
-    RateLimiter.scan_by_scan.after(i).self.has_ramped_from(self, target, (i - done) * steps)
-  }
-
-  @move_to(move_toward(@value, target, steps * (scans - done)))
+  @ramp(input, steps * (scans - done))
   @value
 }
 
@@ -111,8 +121,8 @@ fn RateLimiter.scan_by_scan(edit self, scans: u32, elapsed_ms: u32, input: Fixed
   @output()
 }
 
-// Moving toward an edge only makes it the nearer one by more, so identical scans share a target,
-// unless they finish a crossing that leads away from the input.
+// Returns where the output is heading. That's the input, unless a crossing has to reach its edge
+// first, or the input is inside the band, which sends the output to the nearer edge.
 inline fn RateLimiter.target(self, input: Fixed) -> Fixed {
   band = @skip_band else return input
   if @edge_ahead is some(edge) {
@@ -122,11 +132,30 @@ inline fn RateLimiter.target(self, input: Fixed) -> Fixed {
   if is_inside(band, input) { nearer_edge(band, @value) } else { input }
 }
 
-// The one edge that can interrupt a run of identical scans. That's the end of a crossing, or else
-// the start of a band that one scan can cross whole.
-inline fn RateLimiter.edge_to_stop_at(self, steps: i128) -> Fixed? {
-  band = try @skip_band
-  if @edge_ahead is none and steps >= width(band) { nearer_edge(band, @value) } else { @edge_ahead }
+// Returns how many of these identical scans come before the one that may stop at an edge.
+inline fn RateLimiter.scans_before_stop(self, scans: u32, steps: i128) -> u32 {
+  band = @skip_band else return scans
+  if steps <= 0 { return scans }
+
+  edge = if @edge_ahead is some(ahead) {
+    // A crossing stops at its end, unless the input lies beyond that.
+    ahead
+  } else if steps >= width(band) {
+    // A scan that can cross the band whole stops short of it, if it would have ended inside.
+    nearer_edge(band, @value)
+  } else {
+    return scans
+  }
+
+  u32(min((i128(edge.raw) - @value.raw).abs() / steps, scans))
+}
+
+// Takes many scans' steps in one move, when none of them stops short at an edge. They share a
+// target, since moving toward an edge only makes it the nearer one by more.
+inline fn RateLimiter.ramp(edit self, input: Fixed, steps: i128) {
+  proved require 0 <= steps <= 1 << 126
+
+  @move_to(move_toward(@value, @target(input), steps))
 }
 
 // Sets the output. A move that ends inside the band commits it to carrying on that way.
@@ -160,52 +189,4 @@ inline fn move_toward(value: Fixed, target: Fixed, steps: i128) -> Fixed {
   proved require 0 <= steps <= 1 << 126
 
   Fixed { raw: Int(i128(target.raw).clamp(value.raw - steps, value.raw + steps)) }
-}
-
-// Whether a value is inside the skip band. Its edges aren't.
-pub spec fn RateLimiter.skips(self, value: Fixed) -> Bool {
-  @skip_band is some(band) and band.low.raw < value.raw < band.high.raw
-}
-
-// In steps.
-pub spec fn RateLimiter.band_width(self) -> Int {
-  if @skip_band is some(band) { band.high.raw - band.low.raw } else { 0 }
-}
-
-// The edge that a crossing is on its way to, or none if the output is free to go either way.
-pub spec fn RateLimiter.crossing_to(self) -> Fixed? { @edge_ahead }
-
-// Whether it's part of the way across the band, with the input back beyond the edge that it left.
-pub spec fn RateLimiter.is_crossing_away_from(self, input: Fixed) -> Bool {
-  @edge_ahead is some(edge) and not @skips(input) and (input < @value) != (edge < @value)
-}
-
-// Where the output should go, in steps. During a crossing, that's the edge ahead, unless the input
-// lies beyond it. Otherwise it's the input, unless that's inside the band. Then it's the edge
-// that's nearer to the output, or the low one on a tie.
-pub spec fn RateLimiter.goal(self, input: Fixed) -> Int {
-  band = @skip_band else return input.raw
-  if @edge_ahead is some(edge) {
-    is_beyond = @value < edge < input or input < edge < @value
-    return if is_beyond { input.raw } else { edge.raw }
-  }
-
-  if not @skips(input) { return input.raw }
-  is_high_nearer = (band.high.raw - @value.raw).abs() < (band.low.raw - @value.raw).abs()
-  if is_high_nearer { band.high.raw } else { band.low.raw }
-}
-
-// Whether it has kept its settings, and knows which way it's crossing. A scan that doesn't move the
-// output neither begins a crossing nor ends one.
-spec fn RateLimiter.has_moved_from(self, start: RateLimiter) -> Bool {
-  if @limit != start.limit or @skip_band != start.skip_band { return false }
-  if @value == start.value { return @edge_ahead == start.edge_ahead }
-  if not @skips(@value) { return @edge_ahead is none }
-  @edge_ahead is some(edge) and (edge > @value) == (@value > start.value)
-}
-
-// Whether the output has gone this many steps toward the target, or reached it.
-spec fn RateLimiter.has_ramped_from(self, start: RateLimiter, target: Fixed, steps: Int) -> Bool {
-  @has_moved_from(start)
-    and @value.raw == max(start.value.raw - steps, min(target.raw, start.value.raw + steps))
 }
