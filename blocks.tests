@@ -1,5 +1,6 @@
 import sim
 import tasks
+import ./tests/helpers { most_scans }
 
 test "a timer fires on time while a 32-bit counter wraps around" {
   var timer = OnDelay(100), tick: u32 = 0xffff_ffd0
@@ -150,8 +151,6 @@ test "the balance time is 10 s unless it's set, and there's no balance at first"
 }
 
 // The next four would run out of time if `advance` took its scans singly, for any input.
-const most_scans = u32.max_value()
-
 test "timers advance over the most scans at once" (
   delay_ms: u32,
   elapsed_ms: u32,

@@ -1,6 +1,7 @@
+import /tests/helpers { step }
+
 const largest = Fixed.max_value()
 const smallest = Fixed.min_value()
-const step = Fixed { raw: 1 }
 
 test "ordinary arithmetic is exact" {
   expect Fixed(1).raw == 0x1_0000_0000

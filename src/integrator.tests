@@ -1,4 +1,4 @@
-const percent = Limits { low: Fixed(0), high: Fixed(100) }
+import /tests/helpers { most_scans, percent }
 
 test "it adds up gain times input times seconds" {
   var integrator = Integrator(Fixed(2), percent)
@@ -63,5 +63,5 @@ test "it advances over a day of scans, or the most that there can be" {
   var meter = Integrator(Fixed(1), Limits.widest())
   expect meter.advance(86_400_000, 1, Fixed(3)) == Fixed(259_200)
   expect meter.advance(0, 1, Fixed(3)) == Fixed(259_200)
-  expect meter.advance(u32.max_value(), u32.max_value(), Fixed.min_value()) == Fixed.min_value()
+  expect meter.advance(most_scans, u32.max_value(), Fixed.min_value()) == Fixed.min_value()
 }

@@ -1,4 +1,5 @@
-const percent = Limits { low: Fixed(0), high: Fixed(100) }
+import /tests/helpers { baking, most_scans, oven, percent }
+
 const heater = PidSettings { kp: Fixed(2), ki: Fixed(1), output_limits: percent }
 
 test "before its first scan, it asks for nothing but its start" {
@@ -17,16 +18,14 @@ test "the output is the sum of the terms" {
 }
 
 test "taking over with just a start bumps the output, unless the error is 0" {
-  oven = PidSettings { kp: Fixed(6), ki: Fixed.ratio(1, 10), output_limits: percent }
   var cold = Pid(oven, start: Fixed(40)), ready = Pid(oven, start: Fixed(40))
-  expect cold.update(100, Fixed(180), Fixed(175)).to_int(1_000_000) == 70_050_000
-  expect ready.update(100, Fixed(180), Fixed(180)) == Fixed(40)
+  expect cold.update(100, baking, Fixed(175)) == Fixed.ratio(700_625, 10_000)
+  expect ready.update(100, baking, Fixed(180)) == Fixed(40)
 }
 
 test "a start of the position minus kp times the error takes over without that jump" {
-  oven = PidSettings { kp: Fixed(6), ki: Fixed.ratio(1, 10), output_limits: percent }
   var pid = Pid(oven, start: Fixed(40 - 6 * 5))
-  expect pid.update(100, Fixed(180), Fixed(175)).to_int(1_000_000) == 40_050_000
+  expect pid.update(100, baking, Fixed(175)) == Fixed.ratio(400_625, 10_000)
 }
 
 test "limits that leave out 0 offset the output, unless the integral has a clamp of its own" {
@@ -49,10 +48,10 @@ test "a new PID that starts from an old one's integral jumps with kp, and loses 
 
 test "two PIDs whose last errors differ are unequal, even if their terms are the same" {
   var first = Pid(PidSettings { kp: Fixed(0), output_limits: percent }), second = copy first
-  expect first.update(100, Fixed(180), Fixed(175)) == Fixed(0)
+  expect first.update(100, baking, Fixed(175)) == Fixed(0)
   expect second.update(100, Fixed(170), Fixed(175)) == Fixed(0)
   expect first != second
-  _ = second.update(100, Fixed(180), Fixed(175))
+  _ = second.update(100, baking, Fixed(175))
   expect first == second
 }
 
@@ -84,21 +83,14 @@ test "the integral can have a narrower clamp than the output" {
 }
 
 test "a clamp that's wider than the output's takes minutes to unwind" {
-  settings = PidSettings {
-    kp: Fixed(6),
-    ki: Fixed.ratio(1, 8),
-    output_limits: Limits { low: Fixed(0), high: Fixed(45) },
-  }
-
+  settings = PidSettings { ..oven, output_limits: Limits { low: Fixed(0), high: Fixed(45) } }
   var wide = Pid(PidSettings { ..settings, integral_limits: percent }, start: Fixed(80))
-  for _ in 0..232 {
-    expect wide.update(1000, Fixed(180), Fixed(181)) == Fixed(45)
-  }
+  for _ in 0..232 { expect wide.update(1000, baking, Fixed(181)) == Fixed(45) }
 
-  expect wide.update(1000, Fixed(180), Fixed(181)) == Fixed.ratio(44_875, 1000)
+  expect wide.update(1000, baking, Fixed(181)) == Fixed.ratio(44_875, 1000)
 
   var plain = Pid(settings, start: Fixed(80))
-  expect plain.update(1000, Fixed(180), Fixed(181)) == Fixed.ratio(38_875, 1000)
+  expect plain.update(1000, baking, Fixed(181)) == Fixed.ratio(38_875, 1000)
 }
 
 test "a cooler's negative gains don't wind up either" {
@@ -151,12 +143,12 @@ test "the integral is held when it's the derivative that pins the output" {
 }
 
 test "a flickering sensor lets the integral grow until every scan is pinned, unless it's filtered" {
-  oven = PidSettings { kp: Fixed(6), ki: Fixed.ratio(1, 10), kd: Fixed(10), output_limits: percent }
-  var bare = Pid(oven), filtered = Pid(PidSettings { ..oven, filter_ms: 2000 })
+  settings = PidSettings { ..oven, kd: Fixed(10) }
+  var bare = Pid(settings), filtered = Pid(PidSettings { ..settings, filter_ms: 2000 })
   for scan in 0..1000 {
     temperature = Fixed.ratio(320 + scan % 2, 2)
-    _ = bare.update(100, Fixed(180), temperature)
-    _ = filtered.update(100, Fixed(180), temperature)
+    _ = bare.update(100, baking, temperature)
+    _ = filtered.update(100, baking, temperature)
   }
 
   // In a scan that rises, the proportional term is 117 and the derivative is -50.
@@ -263,16 +255,16 @@ test "advancing is the same as updating, through manual scans and fades" (
 test "it advances over the most scans that there can be" {
   var pid = Pid(PidSettings { ..heater, kd: Fixed(5), filter_ms: 1000 })
   _ = pid.update(10, Fixed(50), Fixed(0))
-  expect pid.advance(u32.max_value(), 10, Fixed(50), Fixed(20)) == Fixed(100)
+  expect pid.advance(most_scans, 10, Fixed(50), Fixed(20)) == Fixed(100)
   expect pid.derivative == Fixed.zero() and pid.integral() >= Fixed(40)
   _ = pid.update(10, Fixed(50), Fixed(60))
-  expect pid.advance(u32.max_value(), 0, Fixed(50), Fixed(70)) == Fixed(0)
+  expect pid.advance(most_scans, 0, Fixed(50), Fixed(70)) == Fixed(0)
 }
 
 test "a freezer advances as quickly, though its gains and its measurement are negative" {
   cooler = PidSettings { kp: Fixed(-2), ki: Fixed(-1), kd: Fixed(-5), output_limits: percent }
   var pid = Pid(PidSettings { ..cooler, filter_ms: 1000 })
   _ = pid.update(10, Fixed(-20), Fixed(-19))
-  expect pid.advance(u32.max_value(), 10, Fixed(-20), Fixed(-18)) == Fixed(100)
+  expect pid.advance(most_scans, 10, Fixed(-20), Fixed(-18)) == Fixed(100)
   expect pid.derivative == Fixed.zero() and pid.integral() == Fixed(96)
 }

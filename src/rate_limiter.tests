@@ -1,3 +1,5 @@
+import /tests/helpers { most_scans }
+
 test "it ramps to its input in both directions, and stops there" {
   var limiter = RateLimiter(Fixed(10), start: Fixed(20))
   expect limiter.update(500, Fixed(32)) == Fixed(25)
@@ -33,5 +35,5 @@ test "it can cross the whole range" {
 test "advancing rounds each scan down, as updating does" {
   var limiter = RateLimiter(Fixed { raw: 1999 })
   expect limiter.advance(1_000_000, 1, Fixed(1)).raw == 1_000_000
-  expect limiter.advance(u32.max_value(), u32.max_value(), Fixed(-1)) == Fixed(-1)
+  expect limiter.advance(most_scans, u32.max_value(), Fixed(-1)) == Fixed(-1)
 }

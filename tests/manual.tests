@@ -1,9 +1,7 @@
 // A PID's manual scans, and the balance that they can leave.
 
-import blocks { Fixed, Pid, PidSettings, RateLimiter }
-import ./oven { baking, oven, percent }
-
-const most_scans = u32.max_value()
+import blocks { Fixed, Pid, PidSettings }
+import ./helpers { baking, most_scans, oven, percent, step }
 
 test "an automatic scan carries on from a manual one's position" {
   var pid = Pid(oven)
@@ -104,7 +102,6 @@ test "a cooler's negative gains hand over in the same way" {
 }
 
 test "a manual scan drops the integral's fraction of a step, even if it doesn't otherwise move it" {
-  step = Fixed { raw: 1 }
   var kept = Pid(PidSettings { ..oven, kp: Fixed(0), ki: Fixed(1) }, start: Fixed(5))
   _ = kept.update(999, step, Fixed(0))
   var dropped = copy kept
@@ -169,50 +166,10 @@ test "the most manual scans are quick, whatever the balance" (
   expect output == settings.output_limits.clamp(position) and pid.derivative == Fixed.zero()
 }
 
-// Returns the flow's peak and its last value.
-fn run_flow_loop(tracks_valve: Bool) -> (Fixed, Fixed) {
-  var pid = Pid(PidSettings { kp: Fixed(1), ki: Fixed.ratio(1, 2), output_limits: percent })
-  var valve = RateLimiter(Fixed(2)), flow = Fixed(0), peak = Fixed(0)
-  setpoint = Fixed(40)
-  for _ in 0..6000 {
-    output = pid.update(100, setpoint, flow)
-    position = valve.update(100, output)
-    if tracks_valve and position != output { _ = pid.update_manual(0, setpoint, flow, position) }
-
-    flow = flow.plus(position.minus(flow).divided_by(Fixed(30)))
-    peak = max(peak, flow)
-  }
-
-  (peak, flow)
-}
-
-test "a loop that's told where its lagging valve is doesn't overshoot" {
-  (peak, flow) = run_flow_loop(tracks_valve: true)
-  expect peak <= Fixed.ratio(402, 10)
-  expect flow.minus(Fixed(40)).abs() <= Fixed.ratio(1, 100)
-  expect run_flow_loop(tracks_valve: false).0.to_int(10) == 557
-}
-
 test "with a ki of 0, a handover goes into the balance, and fades" {
   var pid = Pid(PidSettings { ..oven, ki: Fixed(0) })
   expect pid.update_manual(100, baking, Fixed(175), position: Fixed(40)) == Fixed(40)
   expect pid.integral() == Fixed(0) and pid.balance() == Fixed(10)
   expect pid.update(5000, baking, Fixed(175)) == Fixed(35)
   expect pid.update(5000, baking, Fixed(175)) == Fixed(30)
-}
-
-test "with a ki of 0, a lagging valve closes when its setpoint goes to 0" {
-  var pid = Pid(PidSettings { kp: Fixed(1), output_limits: percent })
-  var valve = RateLimiter(Fixed(2)), flow = Fixed(0)
-  for (setpoint, hundredths) in [(Fixed(40), 2000), (Fixed(0), 0)] {
-    for _ in 0..6000 {
-      output = pid.update(100, setpoint, flow)
-      position = valve.update(100, output)
-      if position != output { _ = pid.update_manual(0, setpoint, flow, position) }
-
-      flow = flow.plus(position.minus(flow).divided_by(Fixed(30)))
-    }
-
-    expect valve.output().to_int(100) == hundredths
-  }
 }

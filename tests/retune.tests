@@ -1,10 +1,7 @@
 // Giving a running PID new settings.
 
 import blocks { Fixed, Limits, Pid, PidSettings }
-import ./oven { baking, oven, percent }
-
-// The output, the integral and the balance.
-fn state(pid: Pid) -> Text { "{pid.output()} {pid.integral()} {pid.balance()}" }
+import ./helpers { baking, oven, percent, state, step }
 
 test "a new kd changes the derivative at once, and the balance makes up for it" {
   var pid = Pid(PidSettings { ..oven, kd: Fixed(10) })
@@ -111,7 +108,6 @@ test "a new filter carries on from the slope and the remembered measurement" {
 }
 
 test "the integral only drops its fraction of a step if its clamp moves it" {
-  step = Fixed { raw: 1 }
   slow = PidSettings { kp: Fixed(1), ki: Fixed(1), output_limits: percent }
 
   (start, kp, low, has_fraction) =

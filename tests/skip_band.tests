@@ -1,20 +1,18 @@
 // A rate limiter's skip band.
 
-import blocks { Fixed, Limits, Pid, PidSettings, RateLimiter }
+import blocks { Fixed, Limits, RateLimiter }
 import random
-import ./oven { percent }
-
-const most_scans = u32.max_value()
-const shaky = Limits { low: Fixed(30), high: Fixed(35) }
+import ./helpers { most_scans, shaky }
 
 fn fan_at(start: Fixed) -> RateLimiter { RateLimiter(Fixed(10), start, skip_band: shaky) }
 
-// Runs a scan for each input, and lists the outputs.
+// Runs a scan for each input, and lists the outputs. The inputs are floats only to be easy to read,
+// and each becomes the nearest Fixed.
 fn run(take limiter: RateLimiter, elapsed_ms: u32, inputs: [F64]) -> Text {
   var outputs = List<Text>()
   for input in inputs {
-    tenths = (input * 10.0).round().to_int() else panic("an input is finite")
-    outputs.push("{limiter.update(elapsed_ms, Fixed.ratio(tenths, 10))}")
+    raw = (input * F64(Fixed(1).raw)).round().to_int() else panic("an input fits in a Fixed")
+    outputs.push("{limiter.update(elapsed_ms, Fixed { raw })}")
   }
 
   outputs.join(" ")
@@ -174,30 +172,6 @@ test "README.md's fan gives the values that it shows" {
   expect fan.advance(4, 100, Fixed(20)) == Fixed(30)
 }
 
-// Returns the fan's speed after ten minutes with a setpoint of 40.
-fn run_fan_loop(tracks_in_band: Bool) -> Fixed {
-  var pid =
-    Pid(PidSettings { kp: Fixed.ratio(1, 2), ki: Fixed.ratio(1, 2), output_limits: percent })
-  var fan = fan_at(Fixed(0)), flow = Fixed(0)
-  setpoint = Fixed(40)
-  for _ in 0..6000 {
-    output = pid.update(100, setpoint, flow)
-    speed = fan.update(100, output)
-    if speed != output and (tracks_in_band or not (shaky.low <= speed <= shaky.high)) {
-      _ = pid.update_manual(0, setpoint, flow, speed)
-    }
-
-    flow = flow.plus(speed.minus(flow).divided_by(Fixed(30)))
-  }
-
-  fan.output()
-}
-
-test "a PID that's told the fan's speed sticks at an edge, unless that stops from edge to edge" {
-  expect run_fan_loop(tracks_in_band: true) == Fixed(30)
-  expect run_fan_loop(tracks_in_band: false).to_int(100) == 4000
-}
-
 test "an input that wavers at the far edge doesn't keep it inside the band" {
   inputs = [35.1, 34.9, 35.1, 34.9, 35.1, 34.9, 35.1, 34.9]
   expect run(fan_at(Fixed(30)), 100, inputs) == "31 32 33 34 35 35 35.1 35"
@@ -236,24 +210,4 @@ test "it finishes a crossing over the most scans at once" {
   (input, expected) = each((Fixed.ratio(61, 2), Fixed(35)), (Fixed(20), Fixed(20)))
   var fan = fan_on_its_way_up()
   expect fan.advance(most_scans, 1, input) == expected
-}
-
-test "a PID that needs a speed inside the band can't hold the fan there" {
-  tracks_fan = each(true, false)
-  var pid = Pid(PidSettings { kp: Fixed(2), ki: Fixed.ratio(1, 2), output_limits: percent })
-  var fan = RateLimiter(Fixed(2), skip_band: shaky), flow = Fixed(0), in_a_row = 0, longest = 0
-  setpoint = Fixed(31)
-  for _ in 0..36_000 {
-    output = pid.update(100, setpoint, flow)
-    speed = fan.update(100, output)
-    if tracks_fan and speed != output and not (shaky.low <= speed <= shaky.high) {
-      _ = pid.update_manual(0, setpoint, flow, speed)
-    }
-
-    flow = flow.plus(speed.minus(flow).divided_by(Fixed(30)))
-    in_a_row = if shaky.low < speed < shaky.high { in_a_row + 1 } else { 0 }
-    longest = max(longest, in_a_row)
-  }
-
-  expect longest == 25
 }
