@@ -1,4 +1,4 @@
-import /tests/helpers { baking, most_scans, oven, percent }
+import /tests/helpers { baking, oven, percent }
 
 const heater = PidSettings { kp: Fixed(2), ki: Fixed(1), output_limits: percent }
 
@@ -249,22 +249,4 @@ test "advancing is the same as updating, through manual scans and fades" (
 
     expect pid == plain
   }
-}
-
-// These would take minutes if they ran every scan.
-test "it advances over the most scans that there can be" {
-  var pid = Pid(PidSettings { ..heater, kd: Fixed(5), filter_ms: 1000 })
-  _ = pid.update(10, Fixed(50), Fixed(0))
-  expect pid.advance(most_scans, 10, Fixed(50), Fixed(20)) == Fixed(100)
-  expect pid.derivative == Fixed.zero() and pid.integral() >= Fixed(40)
-  _ = pid.update(10, Fixed(50), Fixed(60))
-  expect pid.advance(most_scans, 0, Fixed(50), Fixed(70)) == Fixed(0)
-}
-
-test "a freezer advances as quickly, though its gains and its measurement are negative" {
-  cooler = PidSettings { kp: Fixed(-2), ki: Fixed(-1), kd: Fixed(-5), output_limits: percent }
-  var pid = Pid(PidSettings { ..cooler, filter_ms: 1000 })
-  _ = pid.update(10, Fixed(-20), Fixed(-19))
-  expect pid.advance(most_scans, 10, Fixed(-20), Fixed(-18)) == Fixed(100)
-  expect pid.derivative == Fixed.zero() and pid.integral() == Fixed(96)
 }

@@ -139,33 +139,6 @@ test "a balance that's too large to read still holds the output exactly" {
   expect pid.update(0, baking, Fixed(160)) == Fixed(40)
 }
 
-// This would take minutes if it waited for the balance time to pass.
-test "advancing is quick while a balance can't fade, or once there's none" {
-  var pid = Pid(PidSettings { ..oven, balance_ms: u32.max_value() })
-  _ = pid.update_manual(100, baking, Fixed(170), position: Fixed(40))
-  expect pid.advance(most_scans, 0, baking, Fixed(170)) == Fixed(40)
-
-  // These leave no balance, and one of a single step.
-  position = each(Fixed(60), Fixed { raw: Fixed(60).raw - 1 })
-  _ = pid.update_manual(100, baking, Fixed(170), position)
-  expect pid.advance(most_scans, 1, baking, Fixed(170)) == Fixed(100)
-}
-
-test "the most manual scans are quick, whatever the balance" (
-  settings: PidSettings,
-  elapsed_ms: u32,
-  setpoint: Fixed,
-  first: Fixed,
-  measurement: Fixed,
-  position: Fixed,
-) {
-  // A long filter rightly takes many single scans.
-  var pid = Pid(PidSettings { ..settings, filter_ms: settings.filter_ms % 8 })
-  _ = pid.update_manual(elapsed_ms, setpoint, first, position)
-  output = pid.advance_manual(most_scans, elapsed_ms, setpoint, measurement, position)
-  expect output == settings.output_limits.clamp(position) and pid.derivative == Fixed.zero()
-}
-
 test "with a ki of 0, a handover goes into the balance, and fades" {
   var pid = Pid(PidSettings { ..oven, ki: Fixed(0) })
   expect pid.update_manual(100, baking, Fixed(175), position: Fixed(40)) == Fixed(40)

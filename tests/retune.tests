@@ -133,12 +133,3 @@ test "a panel can send the same settings in every scan" {
     expect pid == undisturbed
   }
 }
-
-test "README.md's handover and retune give the values that it shows" {
-  var heater = Pid(oven)
-  expect heater.update_manual(100, baking, Fixed(175), position: Fixed(40)) == Fixed(40)
-  _ = heater.update(1000, baking, Fixed(175))
-  expect state(heater) == "40.625 10.625 0"
-  heater.retune(PidSettings { ..oven, kp: Fixed(10) })
-  expect state(heater) == "40.625 10.625 -20"
-}

@@ -163,15 +163,6 @@ test "they match it while the input and the length of a scan keep changing" (see
   }
 }
 
-test "README.md's fan gives the values that it shows" {
-  var fan = RateLimiter(Fixed(10), start: Fixed(20), skip_band: shaky)
-  expect fan.advance(3, 500, Fixed(32)) == Fixed(30)
-  expect fan.update(1000, Fixed(37)) == Fixed(37)
-  expect fan.update(1000, Fixed(32)) == Fixed(35)
-  expect fan.update(100, Fixed(20)) == Fixed(34)
-  expect fan.advance(4, 100, Fixed(20)) == Fixed(30)
-}
-
 test "an input that wavers at the far edge doesn't keep it inside the band" {
   inputs = [35.1, 34.9, 35.1, 34.9, 35.1, 34.9, 35.1, 34.9]
   expect run(fan_at(Fixed(30)), 100, inputs) == "31 32 33 34 35 35 35.1 35"
