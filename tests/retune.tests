@@ -3,14 +3,7 @@
 import blocks { Fixed, Limits, Pid, PidSettings }
 import ./helpers { baking, oven, percent, state, step }
 
-test "a new kd changes the derivative at once, and the balance makes up for it" {
-  var pid = Pid(PidSettings { ..oven, kd: Fixed(10) })
-  _ = pid.update_manual(1000, baking, Fixed(175), position: Fixed(40))
-  _ = pid.update_manual(1000, baking, Fixed(176), position: Fixed(40))
-  _ = pid.update(1000, baking, Fixed(177))
-  pid.retune(PidSettings { ..oven, kd: Fixed(20) })
-  expect state(pid) == "33.375 16.375 19" and pid.derivative == Fixed(-20)
-}
+// New gains, filters and balance times.
 
 test "a new kp goes into the balance, whose fade goes on as it began" {
   var pid = Pid(oven, start: Fixed(40))
@@ -26,6 +19,26 @@ test "a new kp goes into the balance, whose fade goes on as it began" {
   expect state(pid) == "100 40 0"
 }
 
+test "a new kd changes the derivative at once, and the balance makes up for it" {
+  var pid = Pid(PidSettings { ..oven, kd: Fixed(10) })
+  _ = pid.update_manual(1000, baking, Fixed(175), position: Fixed(40))
+  _ = pid.update_manual(1000, baking, Fixed(176), position: Fixed(40))
+  _ = pid.update(1000, baking, Fixed(177))
+  pid.retune(PidSettings { ..oven, kd: Fixed(20) })
+  expect state(pid) == "33.375 16.375 19" and pid.derivative == Fixed(-20)
+}
+
+test "a new filter carries on from the slope and the remembered measurement" {
+  var pid = Pid(PidSettings { ..oven, kd: Fixed(1) })
+  _ = pid.update(1000, baking, Fixed(170))
+  _ = pid.update(1000, baking, Fixed(172))
+  _ = pid.update(0, baking, Fixed(175))
+  pid.retune(PidSettings { ..oven, kd: Fixed(1), filter_ms: 1000 })
+  expect pid.derivative == Fixed(-2)
+  _ = pid.update(1000, baking, Fixed(176))
+  expect pid.derivative == Fixed(-3)
+}
+
 test "a balance that changes then fades over the new time" {
   var pid = Pid(oven)
   _ = pid.update_manual(100, baking, Fixed(170), position: Fixed(40))
@@ -36,6 +49,23 @@ test "a balance that changes then fades over the new time" {
   _ = pid.update(16_000, baking, Fixed(170))
   expect state(pid) == "80.25 6.25 -6"
 }
+
+test "before the first scan, there's no error or slope to work from" {
+  var pid = Pid(oven, start: Fixed(40))
+  clamp = Limits { low: Fixed(0), high: Fixed(10) }
+  pid.retune(PidSettings { ..oven, kp: Fixed(20), kd: Fixed(5), integral_limits: clamp })
+  expect state(pid) == "40 10 30" and pid.proportional == Fixed(0) and pid.derivative == Fixed(0)
+}
+
+test "the last error is kept, even when kp hides it" {
+  kp = each(Fixed(0), Fixed.max_value())
+  var pid = Pid(PidSettings { ..oven, kp })
+  _ = pid.update(0, baking, Fixed(175))
+  pid.retune(oven)
+  expect pid.proportional == Fixed(30)
+}
+
+// New limits.
 
 test "a pinned output stays put, and new limits move it no further than they must" {
   var pid = Pid(oven)
@@ -52,6 +82,30 @@ test "a pinned output stays put, and new limits move it no further than they mus
   pid.retune(gentle)
   expect state(pid) == "45 0 -5"
 }
+
+test "lowering the low limit while it's far too hot doesn't fill the integral" {
+  var pid = Pid(PidSettings { ..oven, output_limits: Limits { low: Fixed(1), high: Fixed(100) } })
+  expect pid.update(100, Fixed(60), Fixed(180)) == Fixed(1)
+  pid.retune(oven)
+  expect state(pid) == "1 1 720"
+  expect pid.update(100, Fixed(60), Fixed(180)) == Fixed(0)
+}
+
+test "the integral only drops its fraction of a step if its clamp moves it" {
+  slow = PidSettings { kp: Fixed(1), ki: Fixed(1), output_limits: percent }
+
+  (start, kp, low, has_fraction) =
+    each((5, 1, 0, true), (5, 2, 0, true), (0, 2, 0, true), (5, 1, 6, false))
+  var pid = Pid(slow, start: Fixed(start))
+  _ = pid.update(999, step, Fixed(0))
+  integral_limits = Limits { low: Fixed(low), high: Fixed(100) }
+  pid.retune(PidSettings { ..slow, kp: Fixed(kp), integral_limits, balance_ms: 5000 })
+  integral = pid.integral()
+  _ = pid.update(1, step, Fixed(0))
+  expect pid.integral() == if has_fraction { integral.plus(step) } else { integral }
+}
+
+// Settings that are undone, or sent again.
 
 test "undoing a retune undoes it" {
   var pid = Pid(oven, start: Fixed(10))
@@ -71,54 +125,6 @@ test "undoing a retune at a limit can leave a balance, which fades" {
   expect state(pid) == "100 0 50"
   expect pid.update(10_000, baking, Fixed(130)) == Fixed(100)
   expect state(pid) == "100 0 0"
-}
-
-test "lowering the low limit while it's far too hot doesn't fill the integral" {
-  var pid = Pid(PidSettings { ..oven, output_limits: Limits { low: Fixed(1), high: Fixed(100) } })
-  expect pid.update(100, Fixed(60), Fixed(180)) == Fixed(1)
-  pid.retune(oven)
-  expect state(pid) == "1 1 720"
-  expect pid.update(100, Fixed(60), Fixed(180)) == Fixed(0)
-}
-
-test "before the first scan, there's no error or slope to work from" {
-  var pid = Pid(oven, start: Fixed(40))
-  clamp = Limits { low: Fixed(0), high: Fixed(10) }
-  pid.retune(PidSettings { ..oven, kp: Fixed(20), kd: Fixed(5), integral_limits: clamp })
-  expect state(pid) == "40 10 30" and pid.proportional == Fixed(0) and pid.derivative == Fixed(0)
-}
-
-test "the last error is kept, even when kp hides it" {
-  kp = each(Fixed(0), Fixed.max_value())
-  var pid = Pid(PidSettings { ..oven, kp })
-  _ = pid.update(0, baking, Fixed(175))
-  pid.retune(oven)
-  expect pid.proportional == Fixed(30)
-}
-
-test "a new filter carries on from the slope and the remembered measurement" {
-  var pid = Pid(PidSettings { ..oven, kd: Fixed(1) })
-  _ = pid.update(1000, baking, Fixed(170))
-  _ = pid.update(1000, baking, Fixed(172))
-  _ = pid.update(0, baking, Fixed(175))
-  pid.retune(PidSettings { ..oven, kd: Fixed(1), filter_ms: 1000 })
-  expect pid.derivative == Fixed(-2)
-  _ = pid.update(1000, baking, Fixed(176))
-  expect pid.derivative == Fixed(-3)
-}
-
-test "the integral only drops its fraction of a step if its clamp moves it" {
-  slow = PidSettings { kp: Fixed(1), ki: Fixed(1), output_limits: percent }
-
-  (start, kp, low, has_fraction) =
-    each((5, 1, 0, true), (5, 2, 0, true), (0, 2, 0, true), (5, 1, 6, false))
-  var pid = Pid(slow, start: Fixed(start))
-  _ = pid.update(999, step, Fixed(0))
-  integral_limits = Limits { low: Fixed(low), high: Fixed(100) }
-  pid.retune(PidSettings { ..slow, kp: Fixed(kp), integral_limits, balance_ms: 5000 })
-  integral = pid.integral()
-  _ = pid.update(1, step, Fixed(0))
-  expect pid.integral() == if has_fraction { integral.plus(step) } else { integral }
 }
 
 test "a panel can send the same settings in every scan" {

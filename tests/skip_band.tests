@@ -1,10 +1,16 @@
-// A rate limiter's skip band.
+// A rate limiter's skip band. skip_band_model.tests compares it with a model, and flow_loop.tests
+// has a PID drive it.
 
 import blocks { Fixed, Limits, RateLimiter }
-import random
 import ./helpers { most_scans, shaky }
 
 fn fan_at(start: Fixed) -> RateLimiter { RateLimiter(Fixed(10), start, skip_band: shaky) }
+
+fn fan_on_its_way_up() -> RateLimiter {
+  var fan = fan_at(Fixed(30))
+  expect fan.update(100, Fixed(40)) == Fixed(31)
+  fan
+}
 
 // Runs a scan for each input, and lists the outputs. The inputs are floats only to be easy to read,
 // and each becomes the nearest Fixed.
@@ -18,6 +24,8 @@ fn run(take limiter: RateLimiter, elapsed_ms: u32, inputs: [F64]) -> Text {
   outputs.join(" ")
 }
 
+// Inputs inside the band.
+
 test "for an input inside the band, it stops at the edge on its own side" {
   expect run(fan_at(Fixed(20)), 500, [32.0; 3]) == "25 30 30"
   expect run(fan_at(Fixed(45)), 500, [31.0; 3]) == "40 35 35"
@@ -27,19 +35,21 @@ test "an input that wavers inside the band doesn't throw it from side to side" {
   expect run(fan_at(Fixed(30)), 1000, [34.5, 30.5, 35.0, 30.5, 34.5, 30.0]) == "30 30 35 35 35 30"
 }
 
+test "a band that includes 0 never lets a drive stand still" {
+  band = Limits { low: Fixed(-5), high: Fixed(5) }
+  expect run(RateLimiter(Fixed(10), Fixed(40), band), 1000, [0.0; 5]) == "30 20 10 5 5"
+  expect run(RateLimiter(Fixed(10), Fixed(0), band), 1000, [0.0, 4.0]) == "-5 -5"
+}
+
+test "equal edges skip nothing" {
+  band: Limits? = each(some(Limits { low: Fixed(32), high: Fixed(32) }), none)
+  expect run(RateLimiter(Fixed(10), Fixed(20), band), 600, [32.0; 2]) == "26 32"
+}
+
+// Crossing the band.
+
 test "it carries on to an input on the far side" {
   expect run(fan_at(Fixed(28)), 1000, [37.0, 29.0]) == "37 29"
-}
-
-test "from inside the band, it goes to the nearer edge, or the low one on a tie" {
-  expect run(fan_at(Fixed.ratio(65, 2)), 1000, [34.0]) == "30"
-  expect run(fan_at(Fixed(33)), 1000, [31.0]) == "35"
-}
-
-test "it leaves a start inside the band no faster than its limit" {
-  expect run(fan_at(Fixed(32)), 50, [32.0; 5]) == "31.5 31 30.5 30 30"
-  expect run(fan_at(Fixed(32)), 0, [40.0]) == "32"
-  expect run(RateLimiter(Fixed(0), Fixed(32), shaky), 1000, [40.0]) == "32"
 }
 
 test "scans that are long enough to clear the band stop at its edge, and never inside it" {
@@ -53,20 +63,40 @@ test "scans that are too short to clear the band ramp through it at the limit" {
   expect run(fan_at(Fixed(35)), 100, [30.0; 6]) == "34 33 32 31 30 30"
 }
 
+// Finishing a crossing once it has begun.
+
 test "if the input falls inside the band during a crossing, it goes on to the edge ahead" {
   expect run(fan_at(Fixed(30)), 100, [40.0, 40.0, 34.0, 34.0, 34.0]) == "31 32 33 34 35"
   expect run(fan_at(Fixed(30)), 100, [40.0, 40.0, 40.0, 31.0, 31.0, 31.0]) == "31 32 33 34 35 35"
 }
 
-test "equal edges skip nothing" {
-  band: Limits? = each(some(Limits { low: Fixed(32), high: Fixed(32) }), none)
-  expect run(RateLimiter(Fixed(10), Fixed(20), band), 600, [32.0; 2]) == "26 32"
+test "an input that wavers at the far edge doesn't keep it inside the band" {
+  inputs = [35.1, 34.9, 35.1, 34.9, 35.1, 34.9, 35.1, 34.9]
+  expect run(fan_at(Fixed(30)), 100, inputs) == "31 32 33 34 35 35 35.1 35"
 }
 
-test "a band that includes 0 never lets a drive stand still" {
-  band = Limits { low: Fixed(-5), high: Fixed(5) }
-  expect run(RateLimiter(Fixed(10), Fixed(40), band), 1000, [0.0; 5]) == "30 20 10 5 5"
-  expect run(RateLimiter(Fixed(10), Fixed(0), band), 1000, [0.0, 4.0]) == "-5 -5"
+test "it finishes a crossing before it goes back" {
+  inputs = [40.0, 40.0, 20.0, 20.0, 20.0, 20.0, 20.0]
+  expect run(fan_at(Fixed(30)), 100, inputs) == "31 32 33 34 35 34 33"
+}
+
+test "a crossing stops at the edge ahead, unless the input lies beyond that" {
+  expect run(fan_on_its_way_up(), 1000, [20.0; 2]) == "35 25"
+  expect run(fan_on_its_way_up(), 1000, [40.0]) == "40"
+}
+
+test "limiters at the same place inside the band are unequal unless they're going the same way" {
+  started = fan_at(Fixed(32))
+  var rising = fan_at(Fixed(30)), falling = fan_at(Fixed(35))
+  expect rising.update(200, Fixed(40)) == Fixed(32) and falling.update(300, Fixed(20)) == Fixed(32)
+  expect started != rising and started != falling and rising != falling
+}
+
+// Starting inside the band.
+
+test "from inside the band, it goes to the nearer edge, or the low one on a tie" {
+  expect run(fan_at(Fixed.ratio(65, 2)), 1000, [34.0]) == "30"
+  expect run(fan_at(Fixed(33)), 1000, [31.0]) == "35"
 }
 
 test "the nearer edge of the widest band is found exactly" {
@@ -75,6 +105,20 @@ test "the nearer edge of the widest band is found exactly" {
   var from_below = RateLimiter(Fixed.max_value(), Fixed(-1), Limits.widest())
   expect from_below.update(2000, Fixed(1)) == Fixed.min_value()
 }
+
+test "it leaves a start inside the band no faster than its limit" {
+  expect run(fan_at(Fixed(32)), 50, [32.0; 5]) == "31.5 31 30.5 30 30"
+  expect run(fan_at(Fixed(32)), 0, [40.0]) == "32"
+  expect run(RateLimiter(Fixed(0), Fixed(32), shaky), 1000, [40.0]) == "32"
+}
+
+test "from a start inside the band, the first move sets the way out" {
+  var fan = fan_at(Fixed(32))
+  expect fan.update(0, Fixed(40)) == Fixed(32)
+  expect run(fan, 100, [29.0, 36.0, 36.0, 36.0]) == "31 30 31 32"
+}
+
+// Advancing, which would run out of time if it took these scans singly.
 
 test "it advances to an edge over the most scans at once" {
   var limiter = RateLimiter(Fixed(10), skip_band: Limits { low: Fixed(-35), high: Fixed(-30) })
@@ -89,112 +133,6 @@ test "it advances across the band, with a stop at its edge, over the most scans 
   // Each scan moves 3 steps, except the one that stops at the edge, which moves 1.
   var limiter = RateLimiter(Fixed { raw: 3000 }, skip_band: band)
   expect limiter.advance(most_scans, 1, Fixed(sign * 100)).raw == sign * (Int(most_scans) * 3 - 2)
-}
-
-// The rules, a step at a time, for a band that runs from 0 to `high`. `way` is 1 or -1 while it's
-// crossing up or down, and otherwise 0.
-type Model { output: Int, high: Int, way: Int = 0 }
-
-fn Model.is_inside(self, value: Int) -> Bool { 0 < value < @high }
-
-fn Model.goal(self, input: Int) -> Int {
-  if @way == 1 and input <= @high { return @high }
-  if @way == -1 and input >= 0 { return 0 }
-  if not @is_inside(input) { return input }
-  if @output.abs() <= (@output - @high).abs() { 0 } else { @high }
-}
-
-// It goes as far toward its goal as the limit allows, except to a place inside a band that one scan
-// can cross.
-fn Model.scan(edit self, steps: Int, input: Int) -> Int {
-  goal = @goal(input)
-  var at = @output, furthest = @output
-  for _ in 0..steps {
-    at += (goal - at).sign()
-    if not @is_inside(at) or steps < @high { furthest = at }
-  }
-
-  if furthest != @output { @way = (furthest - @output).sign() }
-  if not @is_inside(furthest) { @way = 0 }
-  @output = furthest
-  furthest
-}
-
-// It moves a step in each millisecond.
-fn Model.limiter(self) -> RateLimiter {
-  band = Limits { low: Fixed { raw: 0 }, high: Fixed { raw: @high } }
-  RateLimiter(Fixed { raw: 1000 }, Fixed { raw: @output }, band)
-}
-
-// Runs identical scans on both, and compares `advance` too.
-fn compare(edit single: RateLimiter, edit model: Model, scans: Int, steps: Int, input: Int) {
-  first = copy single
-  for done in 0..=scans {
-    if done > 0 {
-      expect single.update(u32(steps), Fixed { raw: input }).raw == model.scan(steps, input)
-    }
-
-    var many = copy first
-    expect many.advance(u32(done), u32(steps), Fixed { raw: input }).raw == model.output
-    expect many == single
-  }
-}
-
-test "updating and advancing both match a plain model, for every small band, start and input" {
-  for high in 0..=5 {
-    for steps in 0..=7 {
-      for start in -9..=14 {
-        for input in -9..=14 {
-          var model = Model { output: start, high }, limiter = model.limiter()
-          compare(edit limiter, edit model, 7, steps, input)
-        }
-      }
-    }
-  }
-}
-
-test "they match it while the input and the length of a scan keep changing" (seed: u64) {
-  var rng = random.new(seed)
-  var model = Model { output: rng.below(21) - 5, high: rng.below(11) }, limiter = model.limiter()
-  for _ in 0..100 {
-    steps = rng.below(if rng.below(4) == 0 { 13 } else { 4 })
-    scans = if rng.below(4) == 0 { rng.below(15) } else { 1 }
-    compare(edit limiter, edit model, scans, steps, rng.below(21) - 5)
-  }
-}
-
-test "an input that wavers at the far edge doesn't keep it inside the band" {
-  inputs = [35.1, 34.9, 35.1, 34.9, 35.1, 34.9, 35.1, 34.9]
-  expect run(fan_at(Fixed(30)), 100, inputs) == "31 32 33 34 35 35 35.1 35"
-}
-
-test "it finishes a crossing before it goes back" {
-  inputs = [40.0, 40.0, 20.0, 20.0, 20.0, 20.0, 20.0]
-  expect run(fan_at(Fixed(30)), 100, inputs) == "31 32 33 34 35 34 33"
-}
-
-test "from a start inside the band, the first move sets the way out" {
-  var fan = fan_at(Fixed(32))
-  expect fan.update(0, Fixed(40)) == Fixed(32)
-  expect run(fan, 100, [29.0, 36.0, 36.0, 36.0]) == "31 30 31 32"
-}
-
-fn fan_on_its_way_up() -> RateLimiter {
-  var fan = fan_at(Fixed(30))
-  expect fan.update(100, Fixed(40)) == Fixed(31)
-  fan
-}
-
-test "a crossing stops at the edge ahead, unless the input lies beyond that" {
-  expect run(fan_on_its_way_up(), 1000, [20.0; 2]) == "35 25"
-  expect run(fan_on_its_way_up(), 1000, [40.0]) == "40"
-}
-
-test "limiters at the same place inside the band are unequal unless they're going the same way" {
-  started = fan_at(Fixed(32))
-  var rising = fan_at(Fixed(30)), falling = fan_at(Fixed(35))
-  expect rising.update(200, Fixed(40)) == Fixed(32) and falling.update(300, Fixed(20)) == Fixed(32)
-  expect started != rising and started != falling and rising != falling
 }
 
 test "it finishes a crossing over the most scans at once" {
