@@ -1,14 +1,10 @@
+// A PID's automatic scans. Its manual scans, its retunes and its models are in tests/.
+
 import /tests/helpers { baking, oven, percent }
 
 const heater = PidSettings { kp: Fixed(2), ki: Fixed(1), output_limits: percent }
 
-test "before its first scan, it asks for nothing but its start" {
-  pid = Pid(PidSettings { ..heater, kd: Fixed(5) })
-  expect pid.output() == Fixed.zero()
-  expect pid.proportional == Fixed.zero() and pid.derivative == Fixed.zero()
-  expect Pid(heater, start: Fixed(40)).output() == Fixed(40)
-  expect Pid(heater, start: Fixed(140)).integral() == Fixed(100)
-}
+// The terms.
 
 test "the output is the sum of the terms" {
   var pid = Pid(heater)
@@ -17,33 +13,20 @@ test "the output is the sum of the terms" {
   expect pid.update(1000, Fixed(30), Fixed(31)) == Fixed(2)
 }
 
-test "taking over with just a start bumps the output, unless the error is 0" {
-  var cold = Pid(oven, start: Fixed(40)), ready = Pid(oven, start: Fixed(40))
-  expect cold.update(100, baking, Fixed(175)) == Fixed.ratio(700_625, 10_000)
-  expect ready.update(100, baking, Fixed(180)) == Fixed(40)
+test "the largest error drives the output the right way" {
+  largest = Fixed.max_value()
+  smallest = Fixed.min_value()
+  var pid = Pid(PidSettings { kp: largest, ki: largest, output_limits: Limits.widest() })
+  expect pid.update(u32.max_value(), largest, smallest) == largest
+  expect pid.update(u32.max_value(), smallest, largest) == smallest
 }
 
-test "a start of the position minus kp times the error takes over without that jump" {
-  var pid = Pid(oven, start: Fixed(40 - 6 * 5))
-  expect pid.update(100, baking, Fixed(175)) == Fixed.ratio(400_625, 10_000)
-}
-
-test "limits that leave out 0 offset the output, unless the integral has a clamp of its own" {
-  pump = PidSettings { kp: Fixed(2), output_limits: Limits { low: Fixed(20), high: Fixed(100) } }
-  var offset = Pid(pump), plain = Pid(PidSettings { ..pump, integral_limits: percent })
-  expect offset.update(100, Fixed(15), Fixed.zero()) == Fixed(50)
-  expect plain.update(100, Fixed(15), Fixed.zero()) == Fixed(30)
-}
-
-test "a new PID that starts from an old one's integral jumps with kp, and loses its derivative" {
-  settings = PidSettings { ..heater, kd: Fixed(3), filter_ms: 1000 }
-  var pid = Pid(settings, start: Fixed(40))
-  _ = pid.update(0, Fixed(30), Fixed(18))
-  expect pid.update(1000, Fixed(30), Fixed(20)) == Fixed(67) and pid.derivative == Fixed(-3)
-
-  var retuned = Pid(PidSettings { ..settings, kp: Fixed(4) }, start: pid.integral())
-  expect retuned.output() == Fixed(50)
-  expect retuned.update(0, Fixed(30), Fixed(20)) == Fixed(67 + (4 - 2) * 10 + 3)
+test "terms that both saturate cancel, though one is far larger than the other" {
+  million = Fixed(1_000_000)
+  var pid = Pid(PidSettings { kp: million, kd: million, output_limits: percent })
+  _ = pid.update(1000, Fixed(100_000), Fixed.zero())
+  expect pid.update(1000, Fixed(100_000), Fixed(3000)) == Fixed.zero()
+  expect pid.proportional == Fixed.max_value() and pid.derivative == Fixed.max_value().negated()
 }
 
 test "two PIDs whose last errors differ are unequal, even if their terms are the same" {
@@ -55,6 +38,48 @@ test "two PIDs whose last errors differ are unequal, even if their terms are the
   expect first == second
 }
 
+// A `start`, which only sets the integral. To take over from an actuator, use a manual scan, and to
+// change the settings, use `retune`.
+
+test "before its first scan, it asks for nothing but its start" {
+  pid = Pid(PidSettings { ..heater, kd: Fixed(5) })
+  expect pid.output() == Fixed.zero()
+  expect pid.proportional == Fixed.zero() and pid.derivative == Fixed.zero()
+  expect Pid(heater, start: Fixed(40)).output() == Fixed(40)
+  expect Pid(heater, start: Fixed(140)).integral() == Fixed(100)
+}
+
+test "the first scan jumps from the start, unless the error is 0" {
+  var cold = Pid(oven, start: Fixed(40)), ready = Pid(oven, start: Fixed(40))
+  expect cold.update(100, baking, Fixed(175)) == Fixed.ratio(700_625, 10_000)
+  expect ready.update(100, baking, Fixed(180)) == Fixed(40)
+}
+
+test "the first scan adds its proportional term and its own integration to the start" {
+  var pid = Pid(oven, start: Fixed(10))
+  expect pid.update(100, baking, Fixed(175)) == Fixed.ratio(400_625, 10_000)
+}
+
+test "a start carries over nothing but the integral, so a new PID isn't a retuned one" {
+  settings = PidSettings { ..heater, kd: Fixed(3), filter_ms: 1000 }
+  var pid = Pid(settings, start: Fixed(40))
+  _ = pid.update(0, Fixed(30), Fixed(18))
+  expect pid.update(1000, Fixed(30), Fixed(20)) == Fixed(67) and pid.derivative == Fixed(-3)
+
+  var fresh = Pid(PidSettings { ..settings, kp: Fixed(4) }, start: pid.integral())
+  expect fresh.output() == Fixed(50)
+  expect fresh.update(0, Fixed(30), Fixed(20)) == Fixed(67 + (4 - 2) * 10 + 3)
+}
+
+test "limits that leave out 0 offset the output, unless the integral has a clamp of its own" {
+  pump = PidSettings { kp: Fixed(2), output_limits: Limits { low: Fixed(20), high: Fixed(100) } }
+  var offset = Pid(pump), plain = Pid(PidSettings { ..pump, integral_limits: percent })
+  expect offset.update(100, Fixed(15), Fixed.zero()) == Fixed(50)
+  expect plain.update(100, Fixed(15), Fixed.zero()) == Fixed(30)
+}
+
+// Pinned outputs, and the integral's clamp.
+
 test "the integral stops where the output is pinned, and the output comes off at once" {
   var pid = Pid(heater)
   for _ in 0..1000 {
@@ -63,6 +88,11 @@ test "the integral stops where the output is pinned, and the output comes off at
 
   expect pid.integral() == Fixed(40)
   expect pid.update(0, Fixed(50), Fixed(21)) == Fixed(98)
+}
+
+test "a cooler's negative gains don't wind up either" {
+  var pid = Pid(PidSettings { kp: Fixed(-2), ki: Fixed(-1), output_limits: percent })
+  expect pid.update(60_000, Fixed(4), Fixed(34)) == Fixed(100) and pid.integral() == Fixed(40)
 }
 
 test "a pinned output holds the integral, and doesn't drain it" {
@@ -93,26 +123,7 @@ test "a clamp that's wider than the output's takes minutes to unwind" {
   expect plain.update(1000, baking, Fixed(181)) == Fixed.ratio(38_875, 1000)
 }
 
-test "a cooler's negative gains don't wind up either" {
-  var pid = Pid(PidSettings { kp: Fixed(-2), ki: Fixed(-1), output_limits: percent })
-  expect pid.update(60_000, Fixed(4), Fixed(34)) == Fixed(100) and pid.integral() == Fixed(40)
-}
-
-test "the largest error drives the output the right way" {
-  largest = Fixed.max_value()
-  smallest = Fixed.min_value()
-  var pid = Pid(PidSettings { kp: largest, ki: largest, output_limits: Limits.widest() })
-  expect pid.update(u32.max_value(), largest, smallest) == largest
-  expect pid.update(u32.max_value(), smallest, largest) == smallest
-}
-
-test "terms that both saturate cancel, though one is far larger than the other" {
-  million = Fixed(1_000_000)
-  var pid = Pid(PidSettings { kp: million, kd: million, output_limits: percent })
-  _ = pid.update(1000, Fixed(100_000), Fixed.zero())
-  expect pid.update(1000, Fixed(100_000), Fixed(3000)) == Fixed.zero()
-  expect pid.proportional == Fixed.max_value() and pid.derivative == Fixed.max_value().negated()
-}
+// The derivative.
 
 test "the derivative opposes a rising measurement, and ignores a new setpoint" {
   var pid = Pid(PidSettings { kp: Fixed.zero(), kd: Fixed(3), output_limits: Limits.widest() })
@@ -155,71 +166,7 @@ test "a flickering sensor lets the integral grow until every scan is pinned, unl
   expect bare.integral() == Fixed(100 - 117 + 50) and filtered.integral() == Fixed.zero()
 }
 
-// A textbook controller in floating point, with the limits 0 and 100.
-type FloatPid { kp: F64, ki: F64, kd: F64, filter: F64, integral: F64 = 0.0, slope: F64 = 0.0 }
-
-fn FloatPid.update(edit self, seconds: F64, error: F64, rise: F64) -> F64 {
-  @slope += (rise / seconds - @slope) * seconds / (@filter + seconds)
-  others = @kp * error - @kd * @slope
-  change = @ki * error * seconds
-  room_above = max(100.0 - others - @integral, 0.0)
-  room_below = max(others + @integral, 0.0)
-  @integral = (@integral + change.clamp(-room_below, room_above)).clamp(0.0, 100.0)
-  (others + @integral).clamp(0.0, 100.0)
-}
-
-// Each scan has its elapsed milliseconds, its setpoint and its measurement.
-fn compare_with_floats(gains: (u8, u8, u8), filter_ms: u32, scans: [(u32, i8, i8)]) {
-  (kp, ki, kd) = gains
-  var pid = Pid(PidSettings {
-    kp: Fixed.ratio(kp, 16),
-    ki: Fixed.ratio(ki, 16),
-    kd: Fixed.ratio(kd, 16),
-    filter_ms,
-    output_limits: percent,
-  })
-
-  var model = FloatPid {
-    kp: F64(kp) / 16.0,
-    ki: F64(ki) / 16.0,
-    kd: F64(kd) / 16.0,
-    filter: F64(filter_ms) / 1000.0,
-  }
-
-  var previous: i8? = none
-  for (elapsed_ms, setpoint, measurement) in scans {
-    rise = Int(measurement) - (previous else measurement)
-    previous = measurement
-    expected = model.update(F64(elapsed_ms) / 1000.0, F64(Int(setpoint) - measurement), F64(rise))
-    output = pid.update(elapsed_ms, Fixed(setpoint), Fixed(measurement))
-    expect is_close(output, expected)
-
-    // A pinned output would hide a wrong derivative.
-    expect is_close(pid.derivative, -model.kd * model.slope)
-  }
-}
-
-fn is_close(value: Fixed, expected: F64) -> Bool {
-  (F64(value.raw) / F64(1 << 32) - expected).abs() < 0.000_01
-}
-
-test "it agrees with a floating-point controller" (
-  gains: (u8, u8, u8),
-  filter_ms: u16,
-  scans: List<(u8, i8, i8)>,
-) {
-  compare_with_floats(gains, filter_ms, scans.map(scan => (u32(scan.0) + 1, scan.1, scan.2)))
-}
-
-type ScanMs = u32 where it > 0
-
-test "it agrees with a floating-point controller over scans and filters of any length" (
-  gains: (u8, u8, u8),
-  filter_ms: u32,
-  scans: List<(ScanMs, i8, i8)>,
-) {
-  compare_with_floats(gains, filter_ms, scans.map(scan => (u32(scan.0), scan.1, scan.2)))
-}
+// Advancing. tests/speed.tests has the longest runs.
 
 test "advancing is the same as updating" (filter_ms: u8, runs: List<(u8, u8, i8, i8)>) {
   var pid = Pid(PidSettings { ..heater, kd: Fixed(5), filter_ms }), plain = copy pid
