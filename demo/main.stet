@@ -1,5 +1,8 @@
 // An oven controller, run against a simulated oven. The setpoint ramps up, a PID drives the heater,
-// a lamp says when the oven is ready, and a fan keeps running for a while after it's switched off.
+// a lamp says when the oven is ready, and a fan keeps running for a while after the baking ends.
+//
+// This oven has no off switch. Ending the baking only ramps the setpoint down, and the heater runs
+// for nearly two more minutes. To stop a heater at once, run manual scans with a position of 0.
 import blocks { Fixed, Integrator, Limits, OffDelay, OnDelay, Pid, PidSettings, RateLimiter }
 
 const scan_ms: u32 = 100
@@ -20,14 +23,15 @@ type Controller {
   fan: OffDelay = OffDelay(150_000),
 }
 
-fn Controller.scan(edit self, elapsed_ms: u32, is_on: Bool, temperature: Fixed) {
+fn Controller.scan(edit self, elapsed_ms: u32, is_baking: Bool, temperature: Fixed) {
   claim never allocates
   claim never frees
 
-  setpoint = @setpoint.update(elapsed_ms, if is_on { baking } else { room })
+  // The PID goes on driving the heater after the baking ends, as the setpoint falls.
+  setpoint = @setpoint.update(elapsed_ms, if is_baking { baking } else { room })
   _ = @heater.update(elapsed_ms, setpoint, temperature)
-  _ = @ready_lamp.update(elapsed_ms, is_on and temperature.minus(baking).abs() < Fixed(2))
-  _ = @fan.update(elapsed_ms, is_on)
+  _ = @ready_lamp.update(elapsed_ms, is_baking and temperature.minus(baking).abs() < Fixed(2))
+  _ = @fan.update(elapsed_ms, is_baking)
 }
 
 // Each percent of power holds the oven 2 degrees above the room, with a time constant of 200 s.
