@@ -1,4 +1,5 @@
-// README.md's examples, in its order. The lagging valve's loop is in flow_loop.tests.
+// The values in README.md's examples. The lagging valve's are in flow_loop.tests, and
+// test/readme.sh runs the examples' own text.
 
 import blocks { Fixed, Limits, OnDelay, Pid, PidSettings, RateLimiter, ms_between }
 import ./helpers { baking, oven, percent, shaky, state }
