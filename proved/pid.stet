@@ -105,7 +105,7 @@ pub fn integral_never_moves_without_ki(edit pid: Pid, scans: [EitherScan]) {
   claim pid.integral() == (old pid).integral()
 
   for scan in scans {
-    // Without this, the search takes several seconds.
+    // The prover can find this for itself, but takes longer.
     invariant pid.ki().raw == 0 and pid.integral() == (old pid).integral()
 
     _ = run_either(edit pid, scan)
